@@ -36,6 +36,16 @@ test "starting a game takes an account, and a seed that's in range" with scenari
   })
 }
 
+test "anyone can read the handbook" with scenarios {
+  with_server(() => {
+    handbook = anonymous().get("/factory")
+    expect handbook.int_at("rooms.size") == 6 and handbook.int_at("month.size") == 20
+    expect handbook.json_at("doors.0.between") == `["outdoors","store"]`
+    expect handbook.text_at("workers.0.hours.monday.0") == "saw"
+    expect handbook.text_at("month.1.weekday") == "tuesday"
+  })
+}
+
 // The next three tests find each route by themselves.
 fn set_up_customer(name: Str) -> Customer {
   (owner, spare) = (sign_up(name), log_in(name))

@@ -1,0 +1,60 @@
+// What a trainee is told before they start, which is the same for every game.
+import json { Json }
+import server/http { Anyone }
+import server/verbs { Verbs }
+import ./factory { Door, Machine, Side, Space }
+import ./rota { Task, Weekday, Worker }
+
+pub fn add_routes(edit router: http.Router<Text>) { router.read("GET /factory", describe) }
+
+data Handbook {
+  rooms: List<RoomEntry>,
+  doors: List<DoorEntry>,
+  machines: List<MachineEntry>,
+  tasks: List<TaskEntry>,
+  workers: List<WorkerEntry>,
+  month: List<DayEntry>,
+}
+
+Handbook is Json { writes_null = true }
+
+data RoomEntry { room: Space, volume_m3: Int, window: Side }
+data DoorEntry { door: Door, between: [Space; 2], outer_wall: Side? }
+data MachineEntry { machine: Machine, room: Space, usual_dust_mg_h: Int }
+data TaskEntry { task: Task, room: Space, machine: Machine? }
+data WorkerEntry { worker: Worker, role: Text, hours: Map<Text, List<Task>> }
+data DayEntry { day: Int, weekday: Weekday, wind_from: Side? }
+
+fn describe(_: Anyone) -> Handbook {
+  var month = List<DayEntry>()
+  for day in 1..=factory.days_in_month {
+    month.push(DayEntry { day, weekday: rota.weekday_of(day), wind_from: factory.wind_on(day) })
+  }
+
+  Handbook {
+    rooms: factory.rooms.map(room => {
+      RoomEntry { room, volume_m3: factory.volume(room), window: factory.window_side(room) }
+    }),
+    doors: Door.all.map(door => DoorEntry {
+      door,
+      between: [door.from, door.to],
+      outer_wall: door.side,
+    }),
+    machines: Machine.all.map(machine => {
+      MachineEntry { machine, room: machine.room, usual_dust_mg_h: machine.usual_dust }
+    }),
+    tasks: Task.all.map(task => TaskEntry { task, room: task.room, machine: task.machine }),
+    workers: Worker.all.map(worker => WorkerEntry {
+      worker,
+      role: worker.role,
+      hours: week_of(worker),
+    }),
+    month,
+  }
+}
+
+fn week_of(worker: Worker) -> Map<Text, List<Task>> {
+  var week = Map<Text, List<Task>>()
+  for weekday in Weekday.all { week[weekday.name] = copy rota.tasks_of(worker, weekday)[..] }
+  week
+}
