@@ -2,12 +2,17 @@
 import json { Json }
 import server/http { Anyone }
 import server/verbs { Verbs }
+import ./controls { Hood, Speed }
 import ./factory { Door, Machine, Side, Space }
 import ./rota { Task, Weekday, Worker }
 
 pub fn add_routes(edit router: http.Router<Text>) { router.read("GET /factory", describe) }
 
 data Handbook {
+  budget: Int,
+  hoods: List<HoodEntry>,
+  fans: Int,
+  fan_speeds: List<SpeedEntry>,
   rooms: List<RoomEntry>,
   doors: List<DoorEntry>,
   machines: List<MachineEntry>,
@@ -18,6 +23,8 @@ data Handbook {
 
 Handbook is Json { writes_null = true }
 
+data HoodEntry { hood: Hood, price: Int, flow_m3_h: Int, best_capture_percent: Int }
+data SpeedEntry { speed: Speed, flow_m3_h: Int }
 data RoomEntry { room: Space, volume_m3: Int, window: Side }
 data DoorEntry { door: Door, between: [Space; 2], outer_wall: Side? }
 data MachineEntry { machine: Machine, room: Space, usual_dust_mg_h: Int }
@@ -32,6 +39,17 @@ fn describe(_: Anyone) -> Handbook {
   }
 
   Handbook {
+    budget: controls.budget,
+    hoods: Hood.all.map(hood => {
+      HoodEntry {
+        hood,
+        price: hood.price,
+        flow_m3_h: hood.flow,
+        best_capture_percent: hood.capture,
+      }
+    }),
+    fans: controls.max_fans,
+    fan_speeds: Speed.all.map(speed => SpeedEntry { speed, flow_m3_h: speed.flow }),
     rooms: factory.rooms.map(room => {
       RoomEntry { room, volume_m3: factory.volume(room), window: factory.window_side(room) }
     }),

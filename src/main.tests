@@ -1,4 +1,5 @@
 // These tests run the real server on a simulated network, disk and clock.
+import json
 import tasks
 import server/access_test { Customer }
 import server/request_search
@@ -46,9 +47,56 @@ test "anyone can read the handbook" with scenarios {
   })
 }
 
+// Starts a game, and returns its path.
+fn new_game(player: TestClient, seed: Int = 1) -> Text {
+  "/games/" + player.post("/games", json.object().put("seed", seed).finish()).text_at("id")
+}
+
+fn buy(player: TestClient, path: Str, machine: Str, hood: Str) -> Reply {
+  player.post("{path}/hoods", json.object().put("machine", machine).put("hood", hood).finish())
+}
+
+const mill_fan = `{"fans":[{"from":"mill","to":"outdoors","speed":"high"}]}`
+
+test "hoods, fans and doors outlast a crash, and a refused move changes nothing" with scenarios {
+  with_server(() => {
+    ann = sign_up("ann")
+    path = new_game(ann)
+    expect buy(ann, path, "router", "booth").int_at("money_left") == 2_100
+    expect ann.put("{path}/fans", mill_fan).text_at("fans.0.from") == "mill"
+    accepted = ann.put("{path}/doors", `{"propped":["east_door","east_door"]}`)
+    expect accepted.json_at("propped") == `["east_door"]`
+
+    expect buy(ann, path, "router", "arm").text_at("error") == "hood_is_fixed"
+    expect buy(ann, path, "lathe", "arm").status() == 400
+    expect ann.put("{path}/fans", mill_fan.replace("outdoors", "office")).text_at("error")
+      == "no_opening"
+    kill()
+    start([])
+    expect ann.get(path).body == accepted.body
+  })
+}
+
+test "orders that arrive together can't overspend" with scenarios {
+  with_server(() => {
+    ann = sign_up("ann")
+    path = new_game(ann)
+    machines = ["router", "rip_saw", "chipper"]
+    statuses = simulate(only: [], () => {
+      tasks.map_index(3, i => buy(ann, path, machines[i], "booth").status())
+    })
+
+    expect statuses.sorted() == [200, 200, 409]
+    expect ann.get(path).int_at("money_left") == 600
+  })
+}
+
 // The next three tests find each route by themselves.
 fn set_up_customer(name: Str) -> Customer {
   (owner, spare) = (sign_up(name), log_in(name))
+  path = new_game(owner)
+  _ = buy(owner, path, "router", "booth")
+  _ = owner.put("{path}/fans", mill_fan)
   Customer { people: [owner], leavers: [(spare, spare.new_request("POST", "/logout", ""))] }
 }
 

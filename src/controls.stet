@@ -1,0 +1,82 @@
+// What a player can do about dust: buy hoods, set fans and prop doors.
+import json { Json }
+import server/store
+import ./factory { Door, Machine, Space }
+
+pub const budget = 3_600
+pub const max_fans = 2
+
+// A hood blows outdoors. `flow` is in m³ an hour and `capture` is in percent, both at their best.
+pub table Hood | price: Int | flow: Int | capture: Int {
+  arm          | 600        | 400       | 70
+  booth        | 1_500      | 900       | 93
+}
+
+pub Hood is Json
+
+pub table Speed | flow: Int {
+  low           | 700
+  high          | 1_800
+}
+
+pub Speed is Json
+
+// A fan sits in a room's window, or in the hatch beside a door between two rooms.
+pub data Fan is Json { from: Space, to: Space, speed: Speed }
+
+fn Fan.joins(self, a: Space, b: Space) -> Bool { (@from, @to) == (a, b) or (@from, @to) == (b, a) }
+
+fn Fan.has_opening(self) -> Bool {
+  factory.rooms.any(room => @joins(room, :outdoors))
+    or Door.all.any(door => @joins(door.from, door.to))
+}
+
+pub type Refusal = over_budget | hood_is_fixed | too_many_fans | no_opening | opening_taken
+
+pub type Controls {
+  pub readonly hoods: Map<Machine, Hood> = Map(),
+  pub readonly fans: List<Fan> = [],
+  pub readonly propped: Set<Door> = Set(),
+}
+  claim @hoods.values().sum(hood => hood.price) <= budget
+  claim @fans.size <= max_fans
+
+pub Controls is store.Row
+
+pub fn Controls.new() -> Controls { Controls {} }
+
+// An upgrade costs the difference, so what's been spent is the price of the hoods that are fitted.
+pub fn Controls.money_left(self) -> Int {
+  claim result >= 0
+
+  budget - @hoods.values().sum(hood => hood.price)
+}
+
+// Asking for the hood that's already there costs nothing, so a request can be repeated safely.
+pub fn Controls.buy_hood(edit self, machine: Machine, hood: Hood) {
+  spec to_pay = hood.price - ((old @hoods).get(machine)?.price else 0)
+  claim succeeds == (0 <= to_pay <= (old self).money_left())
+  claim if succeeds {
+    @hoods.get(machine) == hood and @money_left() == (old self).money_left() - to_pay
+  }
+
+  claim if fails { identical(self, old self) }
+
+  cost = hood.price - (@hoods.get(machine)?.price else 0)
+  if cost < 0 { fail Refusal.hood_is_fixed }
+  if cost > @money_left() { fail Refusal.over_budget }
+  @hoods[machine] = hood
+}
+
+pub fn Controls.set_fans(edit self, take fans: List<Fan>) {
+  if fans.size > max_fans { fail Refusal.too_many_fans }
+  for fan in fans {
+    if not fan.has_opening() { fail Refusal.no_opening }
+    if fans.count(other => other.joins(fan.from, fan.to)) > 1 { fail Refusal.opening_taken }
+  }
+
+  @fans = fans
+}
+
+// Every other door swings shut.
+pub fn Controls.prop_doors(edit self, doors: [Door]) { @propped = Set.of(doors) }

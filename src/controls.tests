@@ -1,0 +1,32 @@
+test "the budget buys two booths and an arm, and nothing more" {
+  var controls = Controls()
+  controls.buy_hood(:rip_saw, :booth)
+  controls.buy_hood(:router, :booth)
+  expect controls.buy_hood(:chipper, :booth) fails :over_budget
+  controls.buy_hood(:chipper, :arm)
+  expect controls.money_left() == 0
+  expect controls.buy_hood(:trimmer, :arm) fails :over_budget
+}
+
+test "an upgrade costs the difference, a repeat is free, and there's no going back" {
+  var controls = Controls()
+  controls.buy_hood(:router, :arm)
+  expect controls.money_left() == 3_000
+  for _ in 0..2 { controls.buy_hood(:router, :booth) }
+  expect controls.money_left() == 2_100
+  expect controls.buy_hood(:router, :arm) fails :hood_is_fixed
+}
+
+fn fan(from: Space, to: Space) -> Fan { Fan { from, to, speed: :low } }
+
+test "each of the two fans needs a window or a hatch to itself" {
+  var controls = Controls()
+  fans: List<Fan> = [fan(:mill, :outdoors), fan(:assembly, :mill)]
+  controls.set_fans(fans)
+  expect controls.set_fans(fans + [fan(:store, :mill)]) fails :too_many_fans
+  expect controls.set_fans([fan(:office, :sanding)]) fails :no_opening
+  expect controls.set_fans([fan(:mill, :mill)]) fails :no_opening
+  expect controls.set_fans([fan(:outdoors, :outdoors)]) fails :no_opening
+  expect controls.set_fans([fan(:mill, :store), fan(:store, :mill)]) fails :opening_taken
+  expect controls.fans == fans
+}
