@@ -5,6 +5,7 @@ import server/http { Created, Reply, Request, Response, SignedIn }
 import server/private_rows { Private }
 import server/verbs { Verbs }
 import ./access
+import ./air_view { AirView }
 import ./controls { Fan, Hood }
 import ./factory { Door, Machine }
 import ./game { Game, Seed, max_seed }
@@ -14,6 +15,7 @@ import ./state { database }
 pub fn add_routes(edit router: http.Router<Text>) {
   router.write("POST /games", create)
   router.read("GET /games/:id", show)
+  router.read("GET /games/:id/air", show_air)
   router.write("POST /games/:id/hoods", buy_hood)
   router.write("PUT /games/:id/fans", set_fans)
   router.write("PUT /games/:id/doors", prop_doors)
@@ -32,6 +34,11 @@ fn create(caller: SignedIn<Text>, request: Request, new: NewGame) -> Response {
 
 fn show(caller: SignedIn<Text>, request: Request, id: Str) -> GameView {
   database.read(request, state => GameView(id, access.game(state, access.viewer_for(caller), id)))
+}
+
+fn show_air(caller: SignedIn<Text>, request: Request, id: Str) -> AirView {
+  shown = database.read(request, state => access.game(state, access.viewer_for(caller), id))
+  AirView(shown.controls, factory.wind_on(1))
 }
 
 data HoodOrder is Json { machine: Machine, hood: Hood }

@@ -77,6 +77,19 @@ test "hoods, fans and doors outlast a crash, and a refused move changes nothing"
   })
 }
 
+test "the air view follows the fans" with scenarios {
+  with_server(() => {
+    ann = sign_up("ann")
+    path = new_game(ann)
+    still = ann.get("{path}/air")
+    _ = ann.put("{path}/fans", mill_fan)
+    blown = ann.get("{path}/air")
+    expect blown.text_at("rooms.1.room") == "mill"
+    expect blown.int_at("rooms.1.in_m3_h") > still.int_at("rooms.1.in_m3_h") + 1_000
+    expect blown.int_at("rooms.1.in_m3_h") == blown.int_at("rooms.1.out_m3_h")
+  })
+}
+
 test "orders that arrive together can't overspend" with scenarios {
   with_server(() => {
     ann = sign_up("ann")
