@@ -6,9 +6,10 @@ import server/private_rows { Private }
 import server/verbs { Verbs }
 import ./access
 import ./air_view { AirView }
+import ./conditions { Seed, max_seed }
 import ./controls { Fan, Hood }
 import ./factory { Door, Machine }
-import ./game { Game, Seed, max_seed }
+import ./game { Game }
 import ./game_view { GameView }
 import ./state { database }
 

@@ -4,6 +4,7 @@ import ./factory { Day, Machine, Room }
 
 pub const hours_in_shift = 8
 pub type Hour = Int where 0 <= it < hours_in_shift
+pub const hours: [Hour; hours_in_shift] = [0, 1, 2, 3, 4, 5, 6, 7]
 
 pub table Worker | role: Str {
   ada            | "sawyer"

@@ -9,12 +9,7 @@ test "everyone has one break a day" {
 
 test "every machine runs for part of every day" {
   (machine, weekday) = (each(Machine.all), each(Weekday.all))
-  var hours = 0
-  for hour in 0..hours_in_shift {
-    if is_running(machine, weekday, hour) { hours += 1 }
-  }
-
-  expect 0 < hours < hours_in_shift
+  expect 0 < hours.count(hour => is_running(machine, weekday, hour)) < hours_in_shift
 }
 
 expect weekday_of(1) == :monday and weekday_of(6) == :monday and weekday_of(20) == :friday

@@ -1,0 +1,38 @@
+// What a player has to find out: which machines are dustiest, and who works closest to the dust.
+import random
+import ./factory { Day, Machine }
+import ./rota { Worker }
+
+// Picks a factory's conditions. Games with the same seed play alike.
+pub type Seed = Int where 0 <= it <= max_seed
+pub const max_seed = 999_999_999
+
+// Each seed deals out the same percentages of the usual figures in its own order, so that every
+// factory has a bad machine and a bad habit to find.
+const machine_percents: [Size; 6] = [40, 60, 100, 140, 200, 300]
+const worker_percents: [Size; 8] = [70, 80, 90, 100, 100, 110, 130, 190]
+
+pub type Conditions { dustiness: [Size; 6], closeness: [Size; 8], workload: [Size; 6] }
+
+// The machines and the workers keep their ways all month, but each day has its own workload.
+pub fn Conditions.new(seed: Seed, day: Day) -> Conditions {
+  var month = random.stream(seed, 0), today = random.stream(seed, day)
+  var dealt = Conditions {
+    dustiness: machine_percents,
+    closeness: worker_percents,
+    workload: [0; 6],
+  }
+
+  month.shuffle(edit dealt.dustiness)
+  month.shuffle(edit dealt.closeness)
+  for edit percent in dealt.workload { percent = 75 + today.below(51) }
+  dealt
+}
+
+// The micrograms that a machine gives off in an hour's work.
+pub fn Conditions.dust_from(self, machine: Machine) -> Size {
+  1_000 * machine.usual_dust * @dustiness[Int(machine)] * @workload[Int(machine)] / (100 * 100)
+}
+
+// How much of a machine's dust a worker at it meets, as a percentage of what most people would.
+pub fn Conditions.closeness_of(self, worker: Worker) -> Size { @closeness[Int(worker)] }
