@@ -9,7 +9,7 @@ pub const max_seed = 999_999_999
 
 // Each seed deals out the same percentages of the usual figures in its own order, so that every
 // factory has a bad machine and a bad habit to find.
-const machine_percents: [Size; 6] = [40, 60, 100, 140, 200, 300]
+const machine_percents: [Size; 6] = [25, 35, 50, 100, 200, 400]
 const worker_percents: [Size; 8] = [70, 80, 90, 100, 100, 110, 130, 190]
 
 pub type Conditions { dustiness: [Size; 6], closeness: [Size; 8], workload: [Size; 6] }

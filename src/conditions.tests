@@ -8,7 +8,7 @@ test "a factory keeps its ways all month" (seed: Seed, day: Day) {
 
 test "any machine may be the dustiest" {
   var dustiest = Set<Int?>()
-  for seed in 0..50 { dustiest.add(Conditions(seed, 1).dustiness.find(300)) }
+  for seed in 0..50 { dustiest.add(Conditions(seed, 1).dustiness.find(400)) }
   expect dustiest.size == Machine.all.size
 }
 

@@ -3,13 +3,13 @@ import json { Json }
 import server/store
 import ./factory { Door, Machine, Space }
 
-pub const budget = 3_600
+pub const budget = 3_000
 pub const max_fans = 2
 
 // A hood blows outdoors. `flow` is in m³ an hour and `capture` is in percent, both at their best.
 pub table Hood | price: Int | flow: Int | capture: Int {
-  arm          | 600        | 400       | 70
-  booth        | 1_500      | 900       | 93
+  arm          | 600        | 400       | 60
+  booth        | 1_500      | 900       | 95
 }
 
 pub Hood is Json

@@ -1,19 +1,21 @@
-test "the budget buys two booths and an arm, and nothing more" {
+test "the budget buys a booth and two arms, or two booths" {
   var controls = Controls()
   controls.buy_hood(:rip_saw, :booth)
-  controls.buy_hood(:router, :booth)
-  expect controls.buy_hood(:chipper, :booth) fails :over_budget
-  controls.buy_hood(:chipper, :arm)
-  expect controls.money_left() == 0
+  var other_way = copy controls
+  for machine in [Machine.router, :chipper] { controls.buy_hood(machine, :arm) }
   expect controls.buy_hood(:trimmer, :arm) fails :over_budget
+  expect controls.buy_hood(:router, :booth) fails :over_budget
+
+  other_way.buy_hood(:router, :booth)
+  expect other_way.money_left() == 0
 }
 
 test "an upgrade costs the difference, a repeat is free, and there's no going back" {
   var controls = Controls()
   controls.buy_hood(:router, :arm)
-  expect controls.money_left() == 3_000
+  expect controls.money_left() == 2_400
   for _ in 0..2 { controls.buy_hood(:router, :booth) }
-  expect controls.money_left() == 2_100
+  expect controls.money_left() == 1_500
   expect controls.buy_hood(:router, :arm) fails :hood_is_fixed
 }
 

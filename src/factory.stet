@@ -56,12 +56,12 @@ pub Door is Json
 // What makes dust. `usual_dust` is the handbook's figure in mg an hour, which a factory's own
 // machine may be far from.
 pub table Machine | room: Room | usual_dust: Int {
-  chipper         | :store     | 2_400
-  rip_saw         | :mill      | 1_800
-  router          | :mill      | 1_800
-  belt_sander     | :sanding   | 2_000
-  hand_sander     | :sanding   | 1_200
-  trimmer         | :assembly  | 1_500
+  chipper         | :store     | 1_500
+  rip_saw         | :mill      | 1_200
+  router          | :mill      | 1_200
+  belt_sander     | :sanding   | 1_200
+  hand_sander     | :sanding   | 900
+  trimmer         | :assembly  | 1_100
 }
 
 pub Machine is Json

@@ -62,7 +62,7 @@ test "hoods, fans and doors outlast a crash, and a refused move changes nothing"
   with_server(() => {
     ann = sign_up("ann")
     path = new_game(ann)
-    expect buy(ann, path, "router", "booth").int_at("money_left") == 2_100
+    expect buy(ann, path, "router", "booth").int_at("money_left") == 1_500
     expect ann.put("{path}/fans", mill_fan).text_at("fans.0.from") == "mill"
     accepted = ann.put("{path}/doors", `{"propped":["east_door","east_door"]}`)
     expect accepted.json_at("propped") == `["east_door"]`
@@ -100,7 +100,7 @@ test "orders that arrive together can't overspend" with scenarios {
     })
 
     expect statuses.sorted() == [200, 200, 409]
-    expect ann.get(path).int_at("money_left") == 600
+    expect ann.get(path).int_at("money_left") == 0
   })
 }
 

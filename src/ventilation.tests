@@ -56,10 +56,10 @@ test "a strong draught spoils an arm, but not a booth" {
     ],
   }
 
-  expect capture_at(:rip_saw, blown) is some(spoiled) and spoiled < 60
-  expect capture_at(:router, blown) == 93
+  expect capture_at(:rip_saw, blown) is some(spoiled) and spoiled < 50
+  expect capture_at(:router, blown) == 95
 }
 
-expect capture(:arm, 400, 1_500) == 70 and capture(:arm, 400, 2_000) == 60
-expect capture(:arm, 500, 9_000) == 40 and capture(:arm, 200, 200) == 35
+expect capture(:arm, 400, 1_500) == 60 and capture(:arm, 400, 2_000) == 50
+expect capture(:arm, 500, 9_000) == 30 and capture(:arm, 200, 200) == 30
 expect capture(:booth, -10, 0) == 0
