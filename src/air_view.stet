@@ -2,10 +2,11 @@
 import json { Json }
 import ./airflow { Opening }
 import ./controls { Controls }
-import ./factory { Machine, Side, Space }
+import ./factory { Day, Machine, Side, Space }
 import ./ventilation
 
 pub data AirView {
+  day: Int,
   wind_from: Side?,
   rooms: List<RoomAir>,
   hoods: List<HoodAir>,
@@ -18,10 +19,12 @@ pub data RoomAir { room: Space, in_m3_h: Int, out_m3_h: Int }
 pub data HoodAir { machine: Machine, capture_percent: Int }
 pub data StreamView { from: Space, to: Space, through: Opening, m3_h: Int }
 
-pub fn AirView.new(controls: Controls, wind: Side?) -> AirView {
+pub fn AirView.new(controls: Controls, day: Day) -> AirView {
+  wind = factory.wind_on(day)
   ventilated = ventilation.ventilate(controls, wind)
   streams = ventilated.air.streams
   AirView {
+    day,
     wind_from: wind,
     rooms: factory.rooms.map(room => {
       RoomAir {

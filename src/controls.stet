@@ -2,6 +2,7 @@
 import json { Json }
 import server/store
 import ./factory { Door, Machine, Space }
+import ./refusal { Refusal }
 
 pub const budget = 3_000
 pub const max_fans = 2
@@ -30,8 +31,6 @@ fn Fan.has_opening(self) -> Bool {
   factory.rooms.any(room => @joins(room, :outdoors))
     or Door.all.any(door => @joins(door.from, door.to))
 }
-
-pub type Refusal = over_budget | hood_is_fixed | too_many_fans | no_opening | opening_taken
 
 pub type Controls {
   pub readonly hoods: Map<Machine, Hood> = Map(),

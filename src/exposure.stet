@@ -11,6 +11,9 @@ import ./ventilation { Ventilation }
 // The m³ an hour that pass between a machine and its worker's face, on their way into the room.
 const air_past_face = 900
 
+// Players are shown mg/m³. Its units are µg/m³, so nothing is rounded on the way.
+pub type Milligrams = Decimal(3)
+
 // How a machine's dust reached someone: as they worked at it, in the air of its room, or in air
 // that had flowed on to another room.
 pub type Route = close_up | same_room | other_room

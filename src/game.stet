@@ -1,10 +1,109 @@
-// One player's month at the factory.
+// One player's month at the factory. The seed and the exposures are private to this module, which
+// gives out only what the player may know so far.
 import server/store
-import ./conditions { Seed }
-import ./controls { Controls }
+import ./conditions { Conditions, Seed }
+import ./controls { Controls, Fan, Hood }
+import ./exposure { Exposures }
+import ./factory { Day, Door, Machine, days_in_month }
+import ./refusal { Refusal }
+import ./rota { Worker }
 
-pub type Game { seed: Seed, pub controls: Controls }
+pub const max_samplers = 3
+pub const lab_days = 2
+
+// The exposures are saved, so that a later change to the model can't alter a day that was worked.
+pub data Shift { sampled: List<Worker>, exposures: Exposures }
+
+pub type Game { seed: Seed, pub readonly controls: Controls, shifts: List<Shift> }
+  claim @shifts.size <= days_in_month
+  claim every shift in @shifts { shift.sampled.size <= max_samplers }
+  // A day that has been worked never changes.
+  claim every method {
+    @shifts.size >= (old @shifts).size and @shifts[..(old @shifts).size] == old @shifts
+  }
+
 pub Game is store.Row
 pub Game is Equal
 
-pub fn Game.new(seed: Seed) -> Game { Game { seed, controls: Controls() } }
+pub fn Game.new(seed: Seed) -> Game { Game { seed, controls: Controls(), shifts: [] } }
+
+// The day whose shift is next, or none once the month is over.
+pub fn Game.today(self) -> Day? { Day.of(@shifts.size + 1) }
+
+pub type Move =
+  | buy_hood(Machine, Hood)
+  | set_fans(List<Fan>)
+  | prop_doors(List<Door>)
+  // It names its day, so that a request that's sent twice can't use up two.
+  | work_shift(day: Int, sampled: List<Worker>)
+
+pub fn Game.play(edit self, move: Move) {
+  claim if (old @shifts).size == days_in_month { fails }
+  claim if fails { identical(self, old self) }
+
+  // A shift is worked once, with that day's conditions and the controls as they stand.
+  claim if succeeds and move is :work_shift(day, sampled) {
+    day == (old @shifts).size + 1
+      and @shifts.size == day
+      and @shifts[day - 1].sampled == sampled
+      and @shifts[day - 1].exposures
+        == exposure.simulate_shift(Conditions(@seed, day), @controls, day)
+  }
+
+  today = @today() else fail Refusal.month_is_over
+  match move {
+    :buy_hood(machine, hood) => @controls.buy_hood(machine, hood)
+    :set_fans(fans) => @controls.set_fans(fans)
+    :prop_doors(doors) => @controls.prop_doors(doors)
+    :work_shift(day, sampled) => {
+      if day != today { fail Refusal.wrong_day }
+      if sampled.size > max_samplers { fail Refusal.too_many_samplers }
+      if Set.of(sampled).size < sampled.size { fail Refusal.sampled_twice }
+      exposures = exposure.simulate_shift(Conditions(@seed, today), @controls, today)
+      @shifts.push(Shift { sampled, exposures })
+    }
+  }
+}
+
+// `level` is the wearer's average µg/m³ for that shift. It's none while the sample is at the lab.
+pub data Sample { day: Day, worker: Worker, level: Size? }
+
+// Every sample that has been taken, oldest first.
+pub fn Game.samples(self) -> List<Sample> {
+  claim every sample in result {
+    sample.day <= @shifts.size and is_true_report(sample, @shifts)
+  }
+
+  // No sample is lost.
+  claim every at, shift in @shifts {
+    every worker in shift.sampled {
+      any sample in result { sample.day == at + 1 and sample.worker == worker }
+    }
+  }
+
+  var taken = List<Sample>()
+  for at, shift in @shifts {
+    day = at + 1
+    is_back = if @today() is some(today) { day + lab_days <= today } else { true }
+    taken += shift.sampled.map(worker => {
+      Sample {
+        day,
+        worker,
+        level: if is_back { shift.exposures[Int(worker)].level() } else { none },
+      }
+    })
+  }
+
+  taken
+}
+
+// A sampler reports just what its wearer met that shift, once the next day's shift is over too.
+spec fn is_true_report(sample: Sample, shifts: [Shift]) -> Bool {
+  shift = shifts.get(sample.day - 1) else return false
+  is_due = shifts.size > sample.day or shifts.size == 20
+  shift.sampled.has(sample.worker) and match sample.level {
+    some(level) =>
+      is_due and level == shift.exposures[Int(sample.worker)].intakes.sum(it => it.level)
+    none => not is_due
+  }
+}

@@ -1,27 +1,38 @@
 // What a player is shown of a game while it's being played.
 import json { Json }
 import ./controls { Fan, Hood }
+import ./exposure { Milligrams }
 import ./factory { Door, Machine }
 import ./game { Game }
+import ./rota { Worker }
 
 pub data GameView {
   id: Text,
+  today: Int?,
   money_left: Int,
   hoods: List<FittedHood>,
   fans: List<Fan>,
   propped: List<Door>,
+  samples: List<SampleView>,
 }
 
 pub GameView is Json { writes_null = true }
 
 pub data FittedHood { machine: Machine, hood: Hood }
+pub data SampleView { day: Int, worker: Worker, mg_m3: Milligrams? }
+pub SampleView is Json { writes_null = true }
 
 pub fn GameView.new(id: Str, game: Game) -> GameView {
   GameView {
     id,
+    today: game.today(),
     money_left: game.controls.money_left(),
     hoods: game.controls.hoods.map((machine, hood) => FittedHood { machine, hood }),
     fans: game.controls.fans,
     propped: game.controls.propped.keys(),
+    samples: game.samples().map(sample => {
+      mg_m3 = sample.level.map(level => Milligrams.units(level))
+      SampleView { day: sample.day, worker: sample.worker, mg_m3 }
+    }),
   }
 }

@@ -1,5 +1,4 @@
 // The routes for playing a game.
-import error
 import json { Json }
 import server/http { Created, Reply, Request, Response, SignedIn }
 import server/private_rows { Private }
@@ -9,8 +8,10 @@ import ./air_view { AirView }
 import ./conditions { Seed, max_seed }
 import ./controls { Fan, Hood }
 import ./factory { Door, Machine }
-import ./game { Game }
+import ./game { Game, Move }
 import ./game_view { GameView }
+import ./refusal
+import ./rota { Worker }
 import ./state { database }
 
 pub fn add_routes(edit router: http.Router<Text>) {
@@ -20,6 +21,7 @@ pub fn add_routes(edit router: http.Router<Text>) {
   router.write("POST /games/:id/hoods", buy_hood)
   router.write("PUT /games/:id/fans", set_fans)
   router.write("PUT /games/:id/doors", prop_doors)
+  router.write("POST /games/:id/shifts", work_shift)
 }
 
 data NewGame is Json { seed: Seed? }
@@ -39,47 +41,40 @@ fn show(caller: SignedIn<Text>, request: Request, id: Str) -> GameView {
 
 fn show_air(caller: SignedIn<Text>, request: Request, id: Str) -> AirView {
   shown = database.read(request, state => access.game(state, access.viewer_for(caller), id))
-  AirView(shown.controls, factory.wind_on(1))
+  AirView(shown.controls, shown.today() else factory.days_in_month)
 }
 
 data HoodOrder is Json { machine: Machine, hood: Hood }
 
 fn buy_hood(caller: SignedIn<Text>, request: Request, id: Str, order: HoodOrder) -> Response {
-  play(caller, request, id, played => played.controls.buy_hood(order.machine, order.hood))
+  play(caller, request, id, :buy_hood(order.machine, order.hood))
 }
 
 data FanPlan is Json { fans: List<Fan> }
 
 fn set_fans(caller: SignedIn<Text>, request: Request, id: Str, plan: FanPlan) -> Response {
-  play(caller, request, id, played => played.controls.set_fans(plan.fans))
+  play(caller, request, id, :set_fans(plan.fans))
 }
 
 data DoorPlan is Json { propped: List<Door> }
 
 fn prop_doors(caller: SignedIn<Text>, request: Request, id: Str, plan: DoorPlan) -> Response {
-  play(caller, request, id, played => played.controls.prop_doors(plan.propped))
+  play(caller, request, id, :prop_doors(plan.propped))
+}
+
+data ShiftPlan is Json { day: Int, samplers: List<Worker> = [] }
+
+fn work_shift(caller: SignedIn<Text>, request: Request, id: Str, plan: ShiftPlan) -> Response {
+  play(caller, request, id, :work_shift(plan.day, plan.samplers))
 }
 
 // Checks and saves one move in a single change, and responds with the game as it then stands.
-fn play(
-  caller: SignedIn<Text>,
-  request: Request,
-  id: Str,
-  move: fn(edit Game) fails controls.Refusal,
-) -> Response {
+fn play(caller: SignedIn<Text>, request: Request, id: Str, move: Move) -> Response {
   database.write(request, caller, (state, tx) => {
     viewer = access.writer_for(tx)
     var played = access.game(state, viewer, id)
-    move(edit played) catch refusal { fail explain(refusal) }
+    played.play(move) catch reason { fail refusal.explain(reason) }
     state.games.put(viewer.key(id), Private(tx.user_id, played))
     http.json_of(200, GameView(id, played))
   })
-}
-
-table explain(refusal: controls.Refusal) -> error.Error {
-  :over_budget   => error.conflict("There isn't enough money left.", code: "over_budget")
-  :hood_is_fixed => error.conflict("A hood can only be upgraded.", code: "hood_is_fixed")
-  :too_many_fans => error.bad_request("There are only two fans.", code: "too_many_fans")
-  :no_opening    => error.bad_request("A fan needs a window, or a wall with a door.", code: "no_opening")
-  :opening_taken => error.bad_request("Two fans can't share an opening.", code: "opening_taken")
 }

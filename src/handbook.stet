@@ -4,12 +4,15 @@ import server/http { Anyone }
 import server/verbs { Verbs }
 import ./controls { Hood, Speed }
 import ./factory { Door, Machine, Side, Space }
+import ./game
 import ./rota { Task, Weekday, Worker }
 
 pub fn add_routes(edit router: http.Router<Text>) { router.read("GET /factory", describe) }
 
 data Handbook {
   budget: Int,
+  samplers: Int,
+  lab_days: Int,
   hoods: List<HoodEntry>,
   fans: Int,
   fan_speeds: List<SpeedEntry>,
@@ -21,7 +24,7 @@ data Handbook {
   month: List<DayEntry>,
 }
 
-Handbook is Json { writes_null = true }
+Handbook is Json
 
 data HoodEntry { hood: Hood, price: Int, flow_m3_h: Int, best_capture_percent: Int }
 data SpeedEntry { speed: Speed, flow_m3_h: Int }
@@ -31,6 +34,7 @@ data MachineEntry { machine: Machine, room: Space, usual_dust_mg_h: Int }
 data TaskEntry { task: Task, room: Space, machine: Machine? }
 data WorkerEntry { worker: Worker, role: Text, hours: Map<Text, List<Task>> }
 data DayEntry { day: Int, weekday: Weekday, wind_from: Side? }
+DayEntry is Json { writes_null = true }
 
 fn describe(_: Anyone) -> Handbook {
   var month = List<DayEntry>()
@@ -40,6 +44,8 @@ fn describe(_: Anyone) -> Handbook {
 
   Handbook {
     budget: controls.budget,
+    samplers: game.max_samplers,
+    lab_days: game.lab_days,
     hoods: Hood.all.map(hood => {
       HoodEntry {
         hood,

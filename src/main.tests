@@ -3,8 +3,12 @@ import json
 import tasks
 import server/access_test { Customer }
 import server/request_search
-import server/scenarios { Reply, TestClient, anonymous, as_user, day, kill, start, wait }
+import server/scenarios { Reply, TestClient, anonymous, as_user, kill, start, wait }
 import server/two_worlds
+import ./conditions { Conditions }
+import ./controls { Controls }
+import ./exposure
+import ./rota { Worker }
 
 fn with_server(scenario: fn()) { scenarios.run(main, scenario) }
 
@@ -104,12 +108,56 @@ test "orders that arrive together can't overspend" with scenarios {
   })
 }
 
+fn work(player: TestClient, path: Str, day: Int, samplers: List<Text> = []) -> Reply {
+  player.post("{path}/shifts", json.object().put("day", day).put("samplers", samplers).finish())
+}
+
+test "a sample's result is shown two days later" with scenarios {
+  with_server(() => {
+    ann = sign_up("ann")
+    path = new_game(ann)
+    expect work(ann, path, 1, ["cleo"]).json_at("samples")
+      == `[{"day":1,"worker":"cleo","mg_m3":null}]`
+    wait(7 * 24h)  // It's the game's days that count.
+    expect ann.get(path).json_at("samples.0.mg_m3") == "null"
+
+    met = exposure.simulate_shift(Conditions(1, 1), Controls(), 1)[Int(Worker.cleo)].level()
+    expect work(ann, path, 2).json_at("samples.0.mg_m3")
+      == "{met / 1_000}.{(met % 1_000).zero_pad(3)}"
+    expect ann.get("{path}/air").int_at("day") == 3
+  })
+}
+
+test "when two requests work the same day, only one does" with scenarios {
+  with_server(() => {
+    ann = sign_up("ann")
+    path = new_game(ann)
+    statuses = simulate(only: [], () => tasks.map_index(2, _ => work(ann, path, 1).status()))
+    expect statuses.sorted() == [200, 409] and ann.get(path).int_at("today") == 2
+  })
+}
+
+// This runs many times, with a crash, a power loss, a full disk or a failed sync at each write.
+test "whatever fails, an accepted shift is kept and a retry doesn't work another" with scenarios {
+  with_server(() => {
+    ann = sign_up("ann")
+    path = new_game(ann)
+    reply = simulate(() => work(ann, path, 1, ["ada"]))
+    was_saved = ann.get(path).int_at("today") == 2
+    if reply.end is :status(200) { expect was_saved }
+
+    expect work(ann, path, 1, ["ada"]).status() == if was_saved { 409 } else { 200 }
+    expect ann.get(path).int_at("today") == 2 and ann.get(path).int_at("samples.size") == 1
+  })
+}
+
 // The next three tests find each route by themselves.
 fn set_up_customer(name: Str) -> Customer {
   (owner, spare) = (sign_up(name), log_in(name))
   path = new_game(owner)
   _ = buy(owner, path, "router", "booth")
   _ = owner.put("{path}/fans", mill_fan)
+  _ = work(owner, path, 1, ["ada", "ben"])
   Customer { people: [owner], leavers: [(spare, spare.new_request("POST", "/logout", ""))] }
 }
 
@@ -133,7 +181,7 @@ test "nobody else can tell that Ann has a game" with scenarios {
 test "an old session needs the password to delete the account" with scenarios {
   with_server(() => {
     ann = sign_up("ann")
-    wait(day)
+    wait(24h)
     expect ann.delete("/me").status() == 403
     expect ann.call("DELETE", "/me", `{"password":"ann password"}`).status() == 204
   })

@@ -1,0 +1,25 @@
+// Why a move isn't allowed, and what the player is told.
+import error
+
+pub type Refusal =
+  | over_budget
+  | hood_is_fixed
+  | too_many_fans
+  | no_opening
+  | opening_taken
+  | too_many_samplers
+  | sampled_twice
+  | wrong_day
+  | month_is_over
+
+pub table explain(refusal: Refusal) -> error.Error {
+  :over_budget       => error.conflict("There isn't enough money left.", code: "over_budget")
+  :hood_is_fixed     => error.conflict("A hood can only be upgraded.", code: "hood_is_fixed")
+  :too_many_fans     => error.bad_request("There are only two fans.", code: "too_many_fans")
+  :no_opening        => error.bad_request("A fan needs a window, or a wall with a door.", code: "no_opening")
+  :opening_taken     => error.bad_request("Two fans can't share an opening.", code: "opening_taken")
+  :too_many_samplers => error.bad_request("There are only three samplers.", code: "too_many_samplers")
+  :sampled_twice     => error.bad_request("A worker wears one sampler.", code: "sampled_twice")
+  :wrong_day         => error.conflict("Only today's shift can be worked.", code: "wrong_day")
+  :month_is_over     => error.conflict("The month is over.", code: "month_is_over")
+}
