@@ -1,0 +1,60 @@
+// How a month is scored.
+import arrays
+import ./factory { days_in_month }
+import ./game { Shift }
+import ./rota { Worker }
+
+// In µg/m³.
+pub const exposure_limit = 3_000
+
+pub const pass_mark = 50
+
+// It's 100 for clean air, 80 at half the limit, 50 at the limit and 20 at twice the limit.
+fn points_for(level: Size) -> Int {
+  claim 0 <= result <= 100
+  claim (result >= pass_mark) == (level <= exposure_limit)
+
+  limit_squared = exposure_limit * exposure_limit
+  100 * limit_squared / (limit_squared + level * level)
+}
+
+pub proof fn more_dust_never_scores_higher(less: Size, more: Size) {
+  require less <= more
+
+  claim points_for(more) <= points_for(less)
+}
+
+// `averages` has each worker's µg/m³ over the month, at their position.
+pub data Score { averages: [Size; 8], worst: Worker, points: Int }
+
+spec fn month_average(shifts: [Shift], worker: Worker) -> Int {
+  shifts.sum(shift => shift.exposures[Int(worker)].intakes.sum(intake => intake.level)) / 20
+}
+
+pub fn Score.new(shifts: [Shift]) -> Score {
+  require shifts.size == days_in_month
+
+  claim every worker: Worker {
+    result.averages[Int(worker)] == month_average(shifts, worker)
+  }
+
+  // The points are those of the worst-exposed worker.
+  claim every worker: Worker {
+    result.averages[Int(worker)] <= result.averages[Int(result.worst)]
+  }
+
+  claim result.points == points_for(result.averages[Int(result.worst)])
+
+  // However clean the others are, a month passes only if nobody averaged more than 3 mg/m³.
+  claim (result.points >= 50) == every worker: Worker { month_average(shifts, worker) <= 3_000 }
+
+  averages = arrays.map(Worker.all, worker => average_of(shifts, worker))
+  worst = Worker.all.max_by(worker => averages[Int(worker)]) else panic("there are workers")
+  Score { averages, worst, points: points_for(averages[Int(worst)]) }
+}
+
+fn average_of(shifts: [Shift], worker: Worker) -> Size {
+  claim result == month_average(shifts, worker)
+
+  shifts.sum(shift => shift.exposures[Int(worker)].level()) / days_in_month
+}

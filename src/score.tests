@@ -1,0 +1,29 @@
+import ./exposure { Exposure, Intake }
+
+fn shift_of(levels: [Size; 8]) -> Shift {
+  exposures = arrays.map(levels, level => {
+    Exposure { intakes: [Intake { machine: :router, route: :close_up, level }] }
+  })
+
+  Shift { sampled: [], exposures }
+}
+
+fn steady_month(levels: [Size; 8]) -> Score { Score(List.filled(20, shift_of(levels))) }
+
+expect [0, 1_500, 3_000, 3_001, 6_000, 90_000].map(level => points_for(level))
+  == [100, 80, 50, 49, 20, 0]
+
+test "a good average can't hide one dusty job" {
+  lopsided = steady_month([0, 0, 0, 6_000, 0, 0, 0, 0])
+  expect lopsided.worst == :dev and lopsided.points == 20
+  expect steady_month([6_000; 8]).points == 20 and steady_month([1_500; 8]).points == 80
+}
+
+test "a tie names the first worker on the rota" {
+  expect steady_month([0, 9, 9, 0, 0, 0, 0, 9]).worst == :ben
+}
+
+test "one bad day counts for a twentieth" {
+  month = List.filled(19, shift_of([0; 8])) + [shift_of([0, 0, 60_000, 0, 0, 0, 0, 0])]
+  expect Score(month).averages[2] == 3_000
+}
