@@ -31,8 +31,11 @@ pub fn Conditions.new(seed: Seed, day: Day) -> Conditions {
 
 // The micrograms that a machine gives off in an hour's work.
 pub fn Conditions.dust_from(self, machine: Machine) -> Size {
-  1_000 * machine.usual_dust * @dustiness[Int(machine)] * @workload[Int(machine)] / (100 * 100)
+  1_000 * machine.usual_dust * @dustiness_of(machine) * @workload[Int(machine)] / (100 * 100)
 }
+
+// A machine's dust over the month, as a percentage of the handbook's figure.
+pub fn Conditions.dustiness_of(self, machine: Machine) -> Size { @dustiness[Int(machine)] }
 
 // How much of a machine's dust a worker at it meets, as a percentage of what most people would.
 pub fn Conditions.closeness_of(self, worker: Worker) -> Size { @closeness[Int(worker)] }

@@ -107,3 +107,13 @@ spec fn is_true_report(sample: Sample, shifts: [Shift]) -> Bool {
     none => not is_due
   }
 }
+
+pub data Month { seed: Seed, shifts: List<Shift> }
+
+// All that was hidden, or none while there are still shifts to work.
+pub fn Game.reveal(self) -> Month? {
+  claim (result is not none) == (@shifts.size == 20)
+  claim if result is some(month) { month.seed == @seed and month.shifts == @shifts }
+
+  if @today() is none { Month { seed: @seed, shifts: @shifts } } else { none }
+}

@@ -11,6 +11,7 @@ import ./factory { Door, Machine }
 import ./game { Game, Move }
 import ./game_view { GameView }
 import ./refusal
+import ./review { Review }
 import ./rota { Worker }
 import ./state { database }
 
@@ -22,6 +23,7 @@ pub fn add_routes(edit router: http.Router<Text>) {
   router.write("PUT /games/:id/fans", set_fans)
   router.write("PUT /games/:id/doors", prop_doors)
   router.write("POST /games/:id/shifts", work_shift)
+  router.read("GET /games/:id/review", show_review)
 }
 
 data NewGame is Json { seed: Seed? }
@@ -42,6 +44,13 @@ fn show(caller: SignedIn<Text>, request: Request, id: Str) -> GameView {
 fn show_air(caller: SignedIn<Text>, request: Request, id: Str) -> AirView {
   shown = database.read(request, state => access.game(state, access.viewer_for(caller), id))
   AirView(shown.controls, shown.today() else factory.days_in_month)
+}
+
+fn show_review(caller: SignedIn<Text>, request: Request, id: Str) -> Review {
+  database.read(request, state => {
+    shown = access.game(state, access.viewer_for(caller), id)
+    Review(shown.reveal() else fail refusal.explain(:month_not_over))
+  })
 }
 
 data HoodOrder is Json { machine: Machine, hood: Hood }

@@ -3,13 +3,16 @@ import json { Json }
 import server/http { Anyone }
 import server/verbs { Verbs }
 import ./controls { Hood, Speed }
+import ./exposure { Milligrams }
 import ./factory { Door, Machine, Side, Space }
 import ./game
 import ./rota { Task, Weekday, Worker }
+import ./score
 
 pub fn add_routes(edit router: http.Router<Text>) { router.read("GET /factory", describe) }
 
 data Handbook {
+  exposure_limit_mg_m3: Milligrams,
   budget: Int,
   samplers: Int,
   lab_days: Int,
@@ -43,6 +46,7 @@ fn describe(_: Anyone) -> Handbook {
   }
 
   Handbook {
+    exposure_limit_mg_m3: Milligrams.units(score.exposure_limit),
     budget: controls.budget,
     samplers: game.max_samplers,
     lab_days: game.lab_days,

@@ -151,6 +151,33 @@ test "whatever fails, an accepted shift is kept and a retry doesn't work another
   })
 }
 
+test "without samplers, two factories look alike until the review" with scenarios {
+  with_server(() => {
+    ann = sign_up("ann")
+    paths = [new_game(ann, seed: 1), new_game(ann, seed: 2)]
+    for day in 1..=20 {
+      seen = paths.map(path => {
+        expect ann.get("{path}/review").text_at("error") == "month_not_over"
+        replies = [
+          buy(ann, path, "router", "arm"),
+          ann.get("{path}/air"),
+          work(ann, path, day),
+          ann.get(path),
+        ]
+        replies.map(reply => reply.body.replace(path.trim_prefix("/games/"), ""))
+      })
+
+      expect seen[0] == seen[1]
+    }
+
+    reviews = paths.map(path => ann.get("{path}/review"))
+    expect reviews.map(review => review.int_at("seed")) == [1, 2]
+    expect reviews[0].json_at("workers") != reviews[1].json_at("workers")
+    expect reviews[0].int_at("workers.7.daily_mg_m3.size") == 20
+    expect work(ann, paths[0], 21).text_at("error") == "month_is_over"
+  })
+}
+
 // The next three tests find each route by themselves.
 fn set_up_customer(name: Str) -> Customer {
   (owner, spare) = (sign_up(name), log_in(name))
@@ -158,6 +185,9 @@ fn set_up_customer(name: Str) -> Customer {
   _ = buy(owner, path, "router", "booth")
   _ = owner.put("{path}/fans", mill_fan)
   _ = work(owner, path, 1, ["ada", "ben"])
+  finished = new_game(owner)
+  for day in 1..=20 { _ = work(owner, finished, day) }
+  _ = owner.get("{finished}/review")
   Customer { people: [owner], leavers: [(spare, spare.new_request("POST", "/logout", ""))] }
 }
 

@@ -11,6 +11,7 @@ pub type Refusal =
   | sampled_twice
   | wrong_day
   | month_is_over
+  | month_not_over
 
 pub table explain(refusal: Refusal) -> error.Error {
   :over_budget       => error.conflict("There isn't enough money left.", code: "over_budget")
@@ -22,4 +23,5 @@ pub table explain(refusal: Refusal) -> error.Error {
   :sampled_twice     => error.bad_request("A worker wears one sampler.", code: "sampled_twice")
   :wrong_day         => error.conflict("Only today's shift can be worked.", code: "wrong_day")
   :month_is_over     => error.conflict("The month is over.", code: "month_is_over")
+  :month_not_over    => error.conflict("The review comes after the last shift.", code: "month_not_over")
 }

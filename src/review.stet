@@ -1,0 +1,112 @@
+// The final review: every worker's exposure, and where it came from.
+import json { Json }
+import ./conditions { Conditions, Seed }
+import ./controls { Controls }
+import ./exposure { Milligrams, Route }
+import ./factory { Machine, Space }
+import ./game { Month, Shift }
+import ./rota { Worker }
+import ./score { Score }
+
+pub data Review {
+  score: Int,
+  passed: Bool,
+  worst_worker: Worker,
+  worst_mg_m3: Milligrams,
+  worst_if_nothing_done_mg_m3: Milligrams,
+  factory_average_mg_m3: Milligrams,
+  seed: Int,
+  machines: List<MachineReview>,
+  workers: List<WorkerReview>,  // The most exposed comes first.
+}
+
+pub Review is Json
+
+pub data MachineReview { machine: Machine, percent_of_usual_dust: Int }
+
+pub data WorkerReview {
+  worker: Worker,
+  average_mg_m3: Milligrams,
+  days_over_limit: Int,
+  days_sampled: Int,
+  percent_of_usual_closeness: Int,
+  daily_mg_m3: List<Milligrams>,
+  sources: List<Source>,  // The largest comes first, and they add up to the average.
+}
+
+pub data Source { machine: Machine, made_in: Space, route: Route, mg_m3: Milligrams }
+
+pub fn Review.new(month: Month) -> Review {
+  scored = Score(month.shifts)
+  hidden = Conditions(month.seed, 1)
+  workers = Worker.all.map(worker => review_worker(worker, month.shifts, scored, hidden))
+  Review {
+    score: scored.points,
+    passed: scored.points >= score.pass_mark,
+    worst_worker: scored.worst,
+    worst_mg_m3: highest_average(scored),
+    worst_if_nothing_done_mg_m3: highest_average(Score(untouched_month(month.seed))),
+    factory_average_mg_m3: Milligrams.units(scored.averages.sum() / scored.averages.size),
+    seed: month.seed,
+    machines: Machine.all.map(machine => {
+      MachineReview { machine, percent_of_usual_dust: hidden.dustiness_of(machine) }
+    }),
+    workers: workers.sorted_by(reviewed => -reviewed.average_mg_m3.units),
+  }
+}
+
+fn highest_average(scored: Score) -> Milligrams {
+  Milligrams.units(scored.averages[Int(scored.worst)])
+}
+
+// The same month, with no hoods, no fans and every door shut.
+fn untouched_month(seed: Seed) -> List<Shift> {
+  List.filled_by(factory.days_in_month, at => {
+    day = at + 1
+    Shift {
+      sampled: [],
+      exposures: exposure.simulate_shift(Conditions(seed, day), Controls(), day),
+    }
+  })
+}
+
+fn review_worker(
+  worker: Worker,
+  shifts: [Shift],
+  scored: Score,
+  hidden: Conditions,
+) -> WorkerReview {
+  daily = shifts.map(shift => shift.exposures[Int(worker)].level())
+  average = Milligrams.units(scored.averages[Int(worker)])
+  WorkerReview {
+    worker,
+    average_mg_m3: average,
+    days_over_limit: daily.count(level => level > score.exposure_limit),
+    days_sampled: shifts.count(shift => shift.sampled.has(worker)),
+    percent_of_usual_closeness: hidden.closeness_of(worker),
+    daily_mg_m3: daily.map(level => Milligrams.units(level)),
+    sources: sources_of(worker, shifts, average),
+  }
+}
+
+// Shares a worker's average out among all that they took in, so that rounding loses none of it.
+fn sources_of(worker: Worker, shifts: [Shift], average: Milligrams) -> List<Source> {
+  var totals = Map<(Machine, Route), Int>()
+  for shift in shifts {
+    for intake in shift.exposures[Int(worker)].intakes {
+      totals.get_or_insert((intake.machine, intake.route), 0) += intake.level
+    }
+  }
+
+  if totals.is_empty() { return [] }
+  shares = average.split_by_weights(totals.values()) else panic("each saved intake is above 0")
+
+  var sources = List<Source>()
+  for at, (machine, route) in totals.keys() {
+    if shares[at] > 0 {
+      sources.push(Source { machine, made_in: machine.room, route, mg_m3: shares[at] })
+    }
+  }
+
+  sources.sorted_by(source => -source.mg_m3.units)
+}
