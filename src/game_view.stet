@@ -1,10 +1,11 @@
-// What a player is shown of a game while it's being played.
+// What a player is shown of their games, apart from the review.
 import json { Json }
 import ./controls { Fan, Hood }
 import ./exposure { Milligrams }
 import ./factory { Door, Machine }
 import ./game { Game }
 import ./rota { Worker }
+import ./score { Score }
 
 pub data GameView {
   id: Text,
@@ -34,5 +35,16 @@ pub fn GameView.new(id: Str, game: Game) -> GameView {
       mg_m3 = sample.level.map(level => Milligrams.units(level))
       SampleView { day: sample.day, worker: sample.worker, mg_m3 }
     }),
+  }
+}
+
+pub data GameSummary { id: Text, today: Int?, score: Int? }
+pub GameSummary is Json { writes_null = true }
+
+pub fn GameSummary.new(id: Str, game: Game) -> GameSummary {
+  GameSummary {
+    id,
+    today: game.today(),
+    score: game.reveal().map(month => Score(month.shifts).points),
   }
 }

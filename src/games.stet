@@ -9,7 +9,7 @@ import ./conditions { Seed, max_seed }
 import ./controls { Fan, Hood }
 import ./factory { Door, Machine }
 import ./game { Game, Move }
-import ./game_view { GameView }
+import ./game_view { GameSummary, GameView }
 import ./refusal
 import ./review { Review }
 import ./rota { Worker }
@@ -17,7 +17,9 @@ import ./state { database }
 
 pub fn add_routes(edit router: http.Router<Text>) {
   router.write("POST /games", create)
+  router.read("GET /games", list)
   router.read("GET /games/:id", show)
+  router.write("DELETE /games/:id", delete)
   router.read("GET /games/:id/air", show_air)
   router.write("POST /games/:id/hoods", buy_hood)
   router.write("PUT /games/:id/fans", set_fans)
@@ -34,6 +36,31 @@ fn create(caller: SignedIn<Text>, request: Request, new: NewGame) -> Response {
     started = Game(new.seed else Random.below(max_seed + 1))
     state.games.insert(access.writer_for(tx).key(id), Private(tx.user_id, started))
     Created(GameView(id, started)).respond()
+  })
+}
+
+data GameList is Json { games: List<GameSummary> }
+
+// A member has few enough games to send them all.
+fn list(caller: SignedIn<Text>, request: Request) -> GameList {
+  database.read(request, state => {
+    viewer = access.viewer_for(caller)
+    var games = List<GameSummary>()
+    for row in state.games.all().under(viewer.customer()).reversed() {
+      listed = access.read_game(viewer, row.value()) else panic("a game is kept under its owner")
+      games.push(GameSummary(row.key().1, listed))
+    }
+
+    GameList { games }
+  })
+}
+
+fn delete(caller: SignedIn<Text>, request: Request, id: Str) -> Response {
+  database.write(request, caller, (state, tx) => {
+    viewer = access.writer_for(tx)
+    _ = access.game(state, viewer, id)  // This fails unless the viewer has such a game.
+    state.games.remove(viewer.key(id))
+    http.empty(204)
   })
 }
 

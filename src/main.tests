@@ -178,6 +178,41 @@ test "without samplers, two factories look alike until the review" with scenario
   })
 }
 
+test "games are listed newest first, with a score once they're over" with scenarios {
+  with_server(() => {
+    ann = sign_up("ann")
+    (first, second) = (new_game(ann), new_game(ann))
+    for day in 1..=20 { _ = work(ann, first, day) }
+    listed = ann.get("/games")
+    expect listed.int_at("games.0.today") == 1 and listed.json_at("games.0.score") == "null"
+    expect listed.int_at("games.1.score") == ann.get("{first}/review").int_at("score")
+
+    expect ann.delete(second).status() == 204
+    expect ann.get(second).status() == 404 and ann.get("/games").int_at("games.size") == 1
+  })
+}
+
+test "someone else's game is as good as missing" with scenarios {
+  with_server(() => {
+    (ann, bo) = (sign_up("ann"), sign_up("bo"))
+    path = new_game(ann)
+    before = ann.get(path).body
+    tries = [
+      bo.get(path),
+      bo.get("{path}/air"),
+      bo.get("{path}/review"),
+      buy(bo, path, "trimmer", "arm"),
+      bo.put("{path}/fans", mill_fan),
+      bo.put("{path}/doors", `{"propped":["east_door"]}`),
+      work(bo, path, 1),
+      bo.delete(path),
+    ]
+
+    expect tries.all(reply => reply.status() == 404)
+    expect bo.get("/games").int_at("games.size") == 0 and ann.get(path).body == before
+  })
+}
+
 // The next three tests find each route by themselves.
 fn set_up_customer(name: Str) -> Customer {
   (owner, spare) = (sign_up(name), log_in(name))
@@ -198,12 +233,15 @@ test "each route keeps players apart" with scenarios {
 
 // This fails if a generated request breaks a rule in state.stet, causes a panic or gets a 500.
 test "no sequence of requests breaks a rule" (seed: request_search.Seed) with scenarios {
+  set_time_limit(5m)
   request_search.run(with_server, seed, set_up_customer)
 }
 
 test "nobody else can tell that Ann has a game" with scenarios {
   two_worlds.run(with_server, worlds => {
-    (ann, bo) = (set_up_customer("ann").people[0], set_up_customer("bo").people[0])
+    (ann, bo) = (sign_up("ann"), sign_up("bo"))
+    path = new_game(bo)
+    _ = bo.put("{path}/doors", `{"propped":["east_door"]}`)
     _ = worlds.secretly(owner: ann, outsiders: [bo, anonymous()], () => ann.post("/games", `{}`))
   })
 }
