@@ -1,4 +1,5 @@
-// Tries the built server, with real sockets and files.
+// Plays as many whole months as one account may keep, against the built server. It checks that
+// sampling pays, and that the games are really on the disk.
 import exec
 import json { Json }
 import settings
@@ -7,7 +8,64 @@ import web
 
 data Login is Json { name: Text, password: Text }
 data Joined is Json { token: Text }
-data Started is Json { id: Text }
+data Sample { worker: Text, mg_m3: F64? }
+data Game is Json { id: Text, samples: List<Sample> }
+data Review is Json { score: Int }
+data Games is Json { games: List<Review> }
+
+// A hundred seeds, played in two ways, fill the account.
+const seeds = 100
+
+const usual_machines: Map<Text, Text> = Map.of_pairs([
+  ("ada", "rip_saw"),
+  ("ben", "router"),
+  ("cleo", "belt_sander"),
+  ("dev", "hand_sander"),
+  ("eli", "trimmer"),
+  ("fay", "chipper"),
+])
+
+const doors = `{"propped":["loading_bay","store_mill","mill_sanding","mill_assembly","east_door"]}`
+const fans = `{"fans":[{"from":"outdoors","to":"mill","speed":"high"},{"from":"outdoors","to":"sanding","speed":"high"}]}`
+
+type Strategy = guess | sample_first
+
+// Buys booths for two machines: a guess on the first day, or those of the two highest samples.
+fn play(api: web.Client, seed: Int, strategy: Strategy) -> Int {
+  var game = api.post_json<Game>("/games", json.object().put("seed", seed).finish())
+  put(api, "/games/{game.id}/doors", doors)
+  put(api, "/games/{game.id}/fans", fans)
+  for day in 1..=20 {
+    if strategy is :guess and day == 1 { buy_booths(api, game.id, ["ada", "cleo"]) }
+    if strategy is :sample_first and day == 4 {
+      ranked = game.samples
+        .filter_map(sample => (-(try sample.mg_m3), sample.worker))
+        .sorted_by(it => it.0)
+      buy_booths(api, game.id, ranked[..2].map(it => it.1))
+    }
+
+    samplers: List<Text> = if day % 2 == 1 { ["ada", "cleo", "eli"] } else { ["ben", "dev", "fay"] }
+    shift = json.object().put("day", day).put("samplers", samplers).finish()
+    game = api.post_json<Game>("/games/{game.id}/shifts", shift)
+  }
+
+  api.get_json<Review>("/games/{game.id}/review").score
+}
+
+fn put(api: web.Client, path: Url, body: Str) {
+  _ = api.request(path, web.Request {
+    method: "PUT",
+    body: :bytes("application/json", copy body.bytes),
+  })
+}
+
+fn buy_booths(api: web.Client, id: Str, workers: [Text]) {
+  for worker in workers {
+    machine = usual_machines.get(worker) else panic("only machine workers are sampled")
+    order = json.object().put("machine", machine).put("hood", "booth").finish()
+    _ = api.post_json<Game>("/games/{id}/hoods", order)
+  }
+}
 
 // Starts the server, and waits until it says that it's ready.
 fn start() -> exec.Child {
@@ -24,7 +82,20 @@ fn main() {
   login = Login { name: "ann", password: "a long password" }
   token = api.post_json<Joined>("/join", json.encode(login)).token
   api.auth = web.bearer_from_secret(copy token, url)
-  _ = api.post_json<Started>("/games", `{}`)
+
+  var guessed = List<Int>(), sampled = List<Int>()
+  for seed in 0..seeds { guessed.push(play(api, seed, :guess)) }
+  for seed in 0..seeds { sampled.push(play(api, seed, :sample_first)) }
+  Console.print(
+    "average scores: {guessed.sum() / seeds} by guessing, {sampled.sum() / seeds} by sampling"
+  )
+  if guessed.sum() / seeds >= 50 { panic("guessing passes") }
+  if sampled.sum() / seeds < 70 { panic("sampling doesn't pay") }
+
+  _ = exec.stop(server, :kill, 0s)
+  server = start()
+  listed = api.get_json<Games>("/games").games.map(game => game.score)
+  if listed.reversed() != guessed + sampled { panic("a game is lost or changed") }
 
   // On Windows, :term is a kill.
   stopped = exec.stop(server, :term, 10s)
