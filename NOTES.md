@@ -14,3 +14,15 @@ SPEC.md is a short brief. These are the readings that the program takes, until t
 5. My score follows the worst-exposed worker. Cleaner air for the others can't make up for them.
 6. I can't spend more than the budget, use more samplers or fans than there are, or work a day again.
 7. Nobody else can see or change my games, and a move that was accepted isn't lost.
+
+## Other rules
+- Fans, doors and hoods stay as they're set from one shift to the next. Samplers are chosen for each shift, and cost nothing.
+- A hood works from the next shift, and can't be moved or sold. Going from an arm to a booth costs the difference, and ordering the hood that's already there is free.
+- Two fans can't share a window or a wall. A fan between rooms works whether or not their door is propped.
+- A shift's request names its day, and gets 409 if that isn't today. No move is accepted after day 20.
+- Every shift is eight hours, break included, and starts with clean air. Dust doesn't settle, and none comes back in from outdoors.
+- The rota and the wind are the same in every game. The seed picks how dusty each machine is, how close each worker stands, and each day's workload, which is within 25% of usual.
+- A seed is 0 to 999,999,999. One that the server picked is shown only in the review. Nothing stops a player who was given a seed from rehearsing it in another game.
+- If workers tie for worst, the review names the first in the handbook.
+- Once the month is over, the air view shows day 20.
+- Deleting an account deletes its games.
