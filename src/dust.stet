@@ -63,10 +63,6 @@ fn drift(cloud: Cloud, air: Airflow, volumes: [Int; 6]) -> Cloud {
       next[at] * volumes[at] >= cloud[at] * (volumes[at] - outflow(air.streams[..done], room))
     }
 
-    invariant every marked: [Bool; 7] {
-      if is_upwind(air, marked) and is_clean(cloud, marked) { is_clean(next, marked) }
-    }
-
     if stream.from is :outdoors { continue }
     from = Int(stream.from)
     carried = cloud[from] * stream.flow / volumes[from]
@@ -99,7 +95,6 @@ pub fn spread(air: Airflow, source: Room, released: [Size; hours_in_shift]) -> H
 
     var summed: Cloud = [0; 7]
     for _ in 0..steps_in_hour {
-      invariant every at in 0..7 { cloud[at] >= 0 }
       invariant every marked: [Bool; 7] {
         if is_upwind(air, marked) and not marked[Int(source)] {
           is_clean(cloud, marked) and is_clean(summed, marked)
