@@ -1,5 +1,4 @@
 // Carries dust along the air, in steps of 15 seconds.
-import arrays
 import ./airflow { Airflow, Stream }
 import ./factory { Room, Space, rooms }
 import ./rota { hours_in_shift }
@@ -20,10 +19,12 @@ pub type Haze = [[Size; 6]; hours_in_shift]
 fn mixing_volumes(air: Airflow) -> [Int; 6] {
   claim every room: Room { result[Int(room)] > outflow(air.streams, room) >= 0 }
 
-  arrays.map(
-    rooms,
-    room => steps_in_hour * factory.volume(room) + airflow.leaving(air.streams, room),
-  )
+  var volumes = [0; 6]
+  for at, room in rooms {
+    volumes[at] = steps_in_hour * factory.volume(room) + airflow.leaving(air.streams, room)
+  }
+
+  volumes
 }
 
 spec fn outflow(streams: [Stream], room: Room) -> Int {

@@ -1,5 +1,4 @@
 // What each worker breathes in one shift, and where it came from.
-import arrays
 import json { Json }
 import ./conditions { Conditions }
 import ./controls { Controls }
@@ -38,11 +37,14 @@ pub fn simulate_shift(conditions: Conditions, controls: Controls, day: Day) -> E
   weekday = rota.weekday_of(day)
   ventilated = ventilation.ventilate(controls, factory.wind_on(day))
   plumes = Machine.all.map(machine => plume_of(machine, conditions, ventilated, weekday))
-  arrays.map(Worker.all, worker => {
+  var exposures = [Exposure { intakes: [] }; 8]
+  for at, worker in Worker.all {
     (tasks, closeness) = (rota.tasks_of(worker, weekday), conditions.closeness_of(worker))
     intakes = plumes.flat_map(plume => breathe(plume, tasks, closeness))
-    Exposure { intakes: intakes.filter(intake => intake.level > 0) }
-  })
+    exposures[at].intakes = intakes.filter(intake => intake.level > 0)
+  }
+
+  exposures
 }
 
 fn plume_of(

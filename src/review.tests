@@ -1,4 +1,3 @@
-import arrays
 import ./game { Game }
 import ./plans { Plan }
 
@@ -48,10 +47,7 @@ test "each source is credited with its own dust" {
     exposure.Intake { machine: :chipper, route: :other_room, level: 300 },
   ]
 
-  shifts = List.filled(20, Shift {
-    sampled: [],
-    exposures: arrays.map(Worker.all, _ => exposure.Exposure { intakes }),
-  })
+  shifts = List.filled(20, Shift { sampled: [], exposures: [exposure.Exposure { intakes }; 8] })
 
   expect sources_of(:ada, shifts, 0.4) == [
     Source { machine: :chipper, made_in: :store, route: :other_room, mg_m3: 0.3 },

@@ -1,5 +1,4 @@
 // How a month is scored.
-import arrays
 import ./factory { days_in_month }
 import ./game { Shift }
 import ./rota { Worker }
@@ -48,7 +47,8 @@ pub fn Score.new(shifts: [Shift]) -> Score {
   // However clean the others are, a month passes only if nobody averaged more than 3 mg/m³.
   claim (result.points >= 50) == every worker: Worker { month_average(shifts, worker) <= 3_000 }
 
-  averages = arrays.map(Worker.all, worker => average_of(shifts, worker))
+  var averages: [Size; 8] = [0; 8]
+  for at, worker in Worker.all { averages[at] = average_of(shifts, worker) }
   worst = Worker.all.max_by(worker => averages[Int(worker)]) else panic("there are workers")
   Score { averages, worst, points: points_for(averages[Int(worst)]) }
 }

@@ -1,9 +1,10 @@
 import ./exposure { Exposure, Intake }
 
 fn shift_of(levels: [Size; 8]) -> Shift {
-  exposures = arrays.map(levels, level => {
-    Exposure { intakes: [Intake { machine: :router, route: :close_up, level }] }
-  })
+  var exposures = [Exposure { intakes: [] }; 8]
+  for at, level in levels {
+    exposures[at].intakes.push(Intake { machine: :router, route: :close_up, level })
+  }
 
   Shift { sampled: [], exposures }
 }
