@@ -13,3 +13,15 @@ test "any machine may be the dustiest" {
 }
 
 expect Conditions(1, 1).workload != Conditions(1, 2).workload
+
+// figures/shifts.py starts from these. Old games' reviews also need a seed to keep its meaning.
+test "seed 7 deals what it always has" {
+  dealt = Conditions(7, 1)
+  expect Machine.all.map(machine => dealt.dustiness_of(machine)) == [25, 400, 50, 100, 35, 200]
+  expect Worker.all.map(worker => dealt.closeness_of(worker))
+    == [100, 100, 80, 110, 90, 190, 70, 130]
+  expect Conditions(7, 8).workload == [111, 124, 79, 105, 112, 125]
+
+  // The saw's usual 1,200 mg an hour, at 400% for this factory and 124% for the day.
+  expect Conditions(7, 8).dust_from(:rip_saw) == 5_952_000
+}

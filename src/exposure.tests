@@ -53,3 +53,27 @@ test "close-up dust comes from just the machines that a worker used" (
     expect Set.of(close_up.map(intake => intake.machine)) == Set.of(used)
   }
 }
+
+// figures/shifts.py works these out without the program. The days have every weekday and every
+// wind.
+test "whole shifts give the exposures that were worked out apart from the code" {
+  (untouched, fitted) = (Plan {}, plans.fitted())
+  figures: List<(Day, Plan, [Int; 8])> = [
+    (16, untouched, [19_441, 14_243, 6_727, 4_934, 6_185, 3_158, 14_889, 931]),
+    (12, untouched, [20_493, 16_843, 6_403, 5_251, 7_350, 2_173, 11_931, 1_212]),
+    (8, untouched, [22_591, 18_787, 8_508, 5_974, 8_911, 3_618, 6_574, 1_132]),
+    (19, untouched, [19_437, 16_492, 6_837, 6_285, 8_190, 2_015, 6_634, 1_197]),
+    (10, untouched, [8_340, 10_591, 6_539, 5_860, 8_574, 2_055, 2_097, 903]),
+    (16, fitted, [3_030, 1_331, 1_455, 1_118, 723, 1_006, 2_049, 540]),
+    (12, fitted, [3_689, 1_761, 1_457, 1_092, 844, 1_546, 1_400, 616]),
+    (8, fitted, [3_517, 1_532, 1_001, 1_140, 941, 1_099, 1_111, 551]),
+    (19, fitted, [3_133, 1_664, 1_404, 1_469, 947, 1_379, 1_080, 585]),
+    (10, fitted, [1_628, 1_167, 1_046, 1_044, 747, 631, 663, 360]),
+  ]
+
+  (day, plan, expected) = each(figures)
+  for at, exposure in simulate_shift(Conditions(7, day), plan.controls(), day) {
+    // The program rounds each flow to a whole m³ an hour, and each intake down to a µg/m³.
+    expect (exposure.level() - expected[at]).abs() <= expected[at] / 200 + 10
+  }
+}

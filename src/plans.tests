@@ -18,3 +18,15 @@ pub fn Plan.controls(self) -> Controls {
   made.prop_doors(@propped)
   made
 }
+
+// The plan that figures/shifts.py calls `fitted`. It has a starved booth, and an arm in a draught.
+pub fn fitted() -> Plan {
+  Plan {
+    hoods: [(:rip_saw, :arm), (:trimmer, :booth), (:belt_sander, :arm)],
+    fans: [
+      Fan { from: :outdoors, to: :mill, speed: :high },
+      Fan { from: :sanding, to: :canteen, speed: :low },
+    ],
+    propped: [:loading_bay, :store_mill, :mill_sanding, :east_door, :office_assembly],
+  }
+}
