@@ -42,19 +42,28 @@ pub type Controls {
 
 pub Controls is store.Row
 
-pub fn Controls.new() -> Controls { Controls {} }
+pub fn Controls.new() -> Controls {
+  claim result.hoods.is_empty() and result.fans.is_empty() and result.propped.is_empty()
+
+  Controls {}
+}
 
 // An upgrade costs the difference, so what's been spent is the price of the hoods that are fitted.
 pub fn Controls.money_left(self) -> Int {
-  claim result >= 0
+  claim result >= 0 and result + @hoods.values().sum(hood => hood.price) == 3_000
 
   budget - @hoods.values().sum(hood => hood.price)
+}
+
+// The hood has to be at least as good as the one that's there, and the difference affordable.
+pub spec fn Controls.can_buy(self, machine: Machine, hood: Hood) -> Bool {
+  0 <= hood.price - (@hoods.get(machine)?.price else 0) <= @money_left()
 }
 
 // Asking for the hood that's already there costs nothing, so a request can be repeated safely.
 pub fn Controls.buy_hood(edit self, machine: Machine, hood: Hood) {
   spec to_pay = hood.price - ((old @hoods).get(machine)?.price else 0)
-  claim succeeds == (0 <= to_pay <= (old self).money_left())
+  claim succeeds == (old self).can_buy(machine, hood)
   claim if succeeds {
     @hoods.get(machine) == hood and @money_left() == (old self).money_left() - to_pay
   }
@@ -67,7 +76,23 @@ pub fn Controls.buy_hood(edit self, machine: Machine, hood: Hood) {
   @hoods[machine] = hood
 }
 
+// Whether there are at most two fans, each in a window or beside a door, and no two in one place.
+pub spec fn can_place(fans: [Fan]) -> Bool {
+  fans.size <= 2
+    and (every fan in fans { is_window_or_hatch(fan.from, fan.to) })
+    and not (fans is [a, b]
+      and (a.from == b.from and a.to == b.to or a.from == b.to and a.to == b.from))
+}
+
+spec fn is_window_or_hatch(a: Space, b: Space) -> Bool {
+  (a is :outdoors) != (b is :outdoors) or any door in Door.all {
+    door.from == a and door.to == b or door.from == b and door.to == a
+  }
+}
+
 pub fn Controls.set_fans(edit self, take fans: List<Fan>) {
+  claim succeeds == can_place(old fans)
+
   if fans.size > max_fans { fail Refusal.too_many_fans }
   for fan in fans {
     if not fan.has_opening() { fail Refusal.no_opening }

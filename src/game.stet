@@ -17,6 +17,7 @@ pub data Shift { sampled: List<Worker>, exposures: Exposures }
 pub type Game { seed: Seed, pub readonly controls: Controls, shifts: List<Shift> }
   claim @shifts.size <= days_in_month
   claim every shift in @shifts { shift.sampled.size <= max_samplers }
+  claim every method { @seed == old @seed }
   // A day that has been worked never changes.
   claim every method {
     @shifts.size >= (old @shifts).size and @shifts[..(old @shifts).size] == old @shifts
@@ -25,10 +26,18 @@ pub type Game { seed: Seed, pub readonly controls: Controls, shifts: List<Shift>
 pub Game is store.Row
 pub Game is Equal
 
-pub fn Game.new(seed: Seed) -> Game { Game { seed, controls: Controls(), shifts: [] } }
+pub fn Game.new(seed: Seed) -> Game {
+  claim result.seed == seed and result.shifts.is_empty() and result.controls == Controls()
+
+  Game { seed, controls: Controls(), shifts: [] }
+}
 
 // The day whose shift is next, or none once the month is over.
-pub fn Game.today(self) -> Day? { Day.of(@shifts.size + 1) }
+pub fn Game.today(self) -> Day? {
+  claim if result is some(day) { day == @shifts.size + 1 } else { @shifts.size == 20 }
+
+  Day.of(@shifts.size + 1)
+}
 
 pub type Move =
   | buy_hood(Machine, Hood)
@@ -37,9 +46,40 @@ pub type Move =
   // It names its day, so that a request that's sent twice can't use up two.
   | work_shift(day: Int, sampled: List<Worker>)
 
+spec fn Game.allows(self, move: Move) -> Bool {
+  @shifts.size < 20 and match move {
+    :buy_hood(machine, hood) => @controls.can_buy(machine, hood)
+    :set_fans(fans) => controls.can_place(fans)
+    :prop_doors(_) => true
+    :work_shift(day, sampled) => day == @shifts.size + 1
+      and sampled.size <= 3
+      and every i in 0..sampled.size {
+        every j in 0..i { sampled[i] != sampled[j] }
+      }
+  }
+}
+
 pub fn Game.play(edit self, move: Move) {
-  claim if (old @shifts).size == days_in_month { fails }
+  claim succeeds == (old self).allows(move)
   claim if fails { identical(self, old self) }
+
+  // A move sets what it names, and leaves the rest as it was.
+  spec before = old @controls
+  claim if succeeds and move is :buy_hood(machine, hood) {
+    every other: Machine {
+      @controls.hoods.get(other) == if other == machine { hood } else { before.hoods.get(other) }
+    }
+  }
+
+  claim if succeeds and move is :set_fans(fans) { @controls.fans == fans }
+  claim if succeeds and move is :prop_doors(doors) {
+    every door: Door { @controls.propped.has(door) == doors.has(door) }
+  }
+
+  claim move is :buy_hood(_, _) or identical(@controls.hoods, before.hoods)
+  claim move is :set_fans(_) or @controls.fans == before.fans
+  claim move is :prop_doors(_) or identical(@controls.propped, before.propped)
+  claim move is :work_shift(_, _) or @shifts == old @shifts
 
   // A shift is worked once, with that day's conditions and the controls as they stand.
   claim if succeeds and move is :work_shift(day, sampled) {
@@ -47,7 +87,7 @@ pub fn Game.play(edit self, move: Move) {
       and @shifts.size == day
       and @shifts[day - 1].sampled == sampled
       and @shifts[day - 1].exposures
-        == exposure.simulate_shift(Conditions(@seed, day), @controls, day)
+        == exposure.simulate_shift(Conditions(old @seed, day), before, day)
   }
 
   today = @today() else fail Refusal.month_is_over
@@ -74,7 +114,8 @@ pub fn Game.samples(self) -> List<Sample> {
     sample.day <= @shifts.size and is_true_report(sample, @shifts)
   }
 
-  // No sample is lost.
+  // No sample is lost, or listed twice.
+  claim result.size == @shifts.sum(shift => shift.sampled.size)
   claim every at, shift in @shifts {
     every worker in shift.sampled {
       any sample in result { sample.day == at + 1 and sample.worker == worker }

@@ -81,6 +81,35 @@ test "hoods, fans and doors outlast a crash, and a refused move changes nothing"
   })
 }
 
+test "a move that asks for more than there is gets its own refusal" with scenarios {
+  with_server(() => {
+    ann = sign_up("ann")
+    path = new_game(ann)
+    for machine in ["router", "rip_saw"] { _ = buy(ann, path, machine, "booth") }
+    before = ann.get(path).body
+    fan = `{"from":"mill","to":"outdoors","speed":"low"}`
+    refused = [
+      buy(ann, path, "chipper", "arm"),
+      ann.put("{path}/fans", "\{\"fans\":[{fan},{fan},{fan}]}"),
+      ann.put("{path}/fans", "\{\"fans\":[{fan},{fan}]}"),
+      work(ann, path, 1, ["ada", "ben", "cleo", "dev"]),
+      work(ann, path, 1, ["ada", "ben", "ada"]),
+      work(ann, path, 2),
+    ]
+
+    expect refused.map(reply => "{reply.status()} {reply.text_at("error")}") == [
+      "409 over_budget",
+      "400 too_many_fans",
+      "400 opening_taken",
+      "400 too_many_samplers",
+      "400 sampled_twice",
+      "409 wrong_day",
+    ]
+
+    expect ann.get(path).body == before
+  })
+}
+
 test "the air view follows the fans" with scenarios {
   with_server(() => {
     ann = sign_up("ann")
