@@ -1,5 +1,6 @@
 // Carries dust along the air, in steps of 15 seconds.
 import ./airflow { Airflow, Stream }
+import ./dust_model { Release, drifted, gain, mixing_volume, outflow }
 import ./factory { Room, Space, rooms }
 import ./rota { hours_in_shift }
 
@@ -18,6 +19,7 @@ pub type Haze = [[Size; 6]; hours_in_shift]
 // it has.
 fn mixing_volumes(air: Airflow) -> [Int; 6] {
   claim every room: Room { result[Int(room)] > outflow(air.streams, room) >= 0 }
+  claim every room: Room { result[Int(room)] == mixing_volume(air, room) }
 
   var volumes = [0; 6]
   for at, room in rooms {
@@ -25,10 +27,6 @@ fn mixing_volumes(air: Airflow) -> [Int; 6] {
   }
 
   volumes
-}
-
-spec fn outflow(streams: [Stream], room: Room) -> Int {
-  streams.sum(stream => if stream.from == room { stream.flow } else { 0 })
 }
 
 // Whether the rooms that are marked get their air only from outdoors and from each other.
@@ -48,6 +46,9 @@ spec fn is_clean(cloud: Cloud, marked: [Bool; 7]) -> Bool {
 fn drift(cloud: Cloud, air: Airflow, volumes: [Int; 6]) -> Cloud {
   proved require every room: Room { volumes[Int(room)] > outflow(air.streams, room) >= 0 }
   proved require every at in 0..7 { cloud[at] >= 0 }
+  proved require every room: Room { volumes[Int(room)] == mixing_volume(air, room) }
+
+  claim result[..] == drifted(cloud, air)
 
   // No dust appears or vanishes.
   claim result.sum() == cloud.sum()
@@ -59,6 +60,10 @@ fn drift(cloud: Cloud, air: Airflow, volumes: [Int; 6]) -> Cloud {
   var next = cloud
   for done, stream in air.streams {
     invariant next.sum() == cloud.sum() and next[Int(Space.outdoors)] >= 0
+    invariant every at in 0..7 {
+      next[at] == cloud[at] + gain(cloud, air, air.streams[..done], at)
+    }
+
     invariant every room: Room {
       at = Int(room)
       next[at] * volumes[at] >= cloud[at] * (volumes[at] - outflow(air.streams[..done], room))
@@ -79,6 +84,10 @@ fn drift(cloud: Cloud, air: Airflow, volumes: [Int; 6]) -> Cloud {
 // Follows one source's dust through a shift that starts with clean air. `released` has the
 // micrograms that it gives off in each hour.
 pub fn spread(air: Airflow, source: Room, released: [Size; hours_in_shift]) -> Haze {
+  // Each level is that of a cloud which always holds all of the dust that's been released.
+  spec model = Release { air, source, released }
+  claim follows(result, model, 8)
+
   // Dust never reaches a room unless air flows there from the source, directly or through others.
   claim every marked: [Bool; 7] {
     if is_upwind(air, marked) and not marked[Int(source)] { stays_clear(result, marked) }
@@ -88,6 +97,7 @@ pub fn spread(air: Airflow, source: Room, released: [Size; hours_in_shift]) -> H
   var cloud: Cloud = [0; 7], haze: Haze = [[0; 6]; hours_in_shift]
   for hour in 0..hours_in_shift {
     invariant every at in 0..7 { cloud[at] >= 0 }
+    invariant cloud[..] == model.cloud_after(240 * hour) and follows(haze, model, hour)
     invariant every marked: [Bool; 7] {
       if is_upwind(air, marked) and not marked[Int(source)] {
         is_clean(cloud, marked) and stays_clear(haze, marked)
@@ -95,7 +105,9 @@ pub fn spread(air: Airflow, source: Room, released: [Size; hours_in_shift]) -> H
     }
 
     var summed: Cloud = [0; 7]
-    for _ in 0..steps_in_hour {
+    for step in 0..steps_in_hour {
+      invariant cloud[..] == model.cloud_after(240 * hour + step)
+      invariant every at in 0..6 { summed[at] == model.summed(hour, step, at) }
       invariant every marked: [Bool; 7] {
         if is_upwind(air, marked) and not marked[Int(source)] {
           is_clean(cloud, marked) and is_clean(summed, marked)
@@ -103,14 +115,29 @@ pub fn spread(air: Airflow, source: Room, released: [Size; hours_in_shift]) -> H
       }
 
       cloud[Int(source)] += released[hour]
+      prove cloud[..] == model.topped_up(model.cloud_after(240 * hour + step), 240 * hour + step)
       for at in 0..rooms.size { summed[at] += cloud[at] }
       cloud = drift(cloud, air, volumes)
     }
 
     for at in 0..rooms.size { haze[hour][at] = summed[at] / (steps_in_hour * volumes[at]) }
+    prove every room: Room {
+      haze[hour][Int(room)] == summed[Int(room)] / (240 * volumes[Int(room)])
+    }
+
+    prove every room: Room { haze[hour][Int(room)] == model.level(hour, room) }
   }
 
   haze
+}
+
+// Whether the first hours of a haze have the model's levels.
+pub spec fn follows(haze: Haze, model: Release, hours: Int) -> Bool {
+  every hour, levels in haze {
+    every room: Room {
+      if hour < hours { levels[Int(room)] == model.level(hour, room) }
+    }
+  }
 }
 
 spec fn stays_clear(haze: Haze, marked: [Bool; 7]) -> Bool {

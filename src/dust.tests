@@ -61,3 +61,26 @@ test "the shift's averages are within 2% of the textbook's" (
     expect (average - expected[at]).abs() <= 0.02 * expected[at] + 1.0  // Haze is rounded down.
   }
 }
+
+// This looks only at the levels that people breathe. Nothing is released in the last hour, so
+// what's left at the end is under that hour's average, and by no more than went outdoors during it.
+test "the dust that was released has gone outdoors or is still in the air" (
+  plan: Plan,
+  wind: Side?,
+  source: Room,
+  milligrams: [u16; 7],
+) {
+  air = ventilation.ventilate(plan.controls(), wind).air
+  var released: [Size; 8] = [0; 8]
+  for hour, amount in milligrams { released[hour] = 1_000 * Int(amount) }
+  haze = spread(air, source, released)
+
+  exits = air.streams.filter(stream => stream.to is :outdoors)
+  gone = haze.map(levels => exits.sum(exit => exit.flow * levels[Int(exit.from)]))
+  in_the_air = rooms.sum(room => haze[7][Int(room)] * factory.volume(room))
+  left = released.sum() - gone.sum()
+
+  // Each level is rounded down to a µg/m³.
+  rounding = 8 * exits.sum(exit => exit.flow) + rooms.sum(room => factory.volume(room))
+  expect in_the_air - gone[7] - rounding <= left <= in_the_air + rounding
+}
