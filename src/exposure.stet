@@ -3,6 +3,7 @@ import json { Json }
 import ./conditions { Conditions }
 import ./controls { Controls }
 import ./dust { Haze }
+import ./dust_model { Release }
 import ./factory { Day, Machine }
 import ./rota { Task, Weekday, Worker, hours, hours_in_shift }
 import ./ventilation { Ventilation }
@@ -34,17 +35,102 @@ pub type Exposures = [Exposure; 8]
 pub data Plume { machine: Machine, escaped: [Size; hours_in_shift], haze: Haze }
 
 pub fn simulate_shift(conditions: Conditions, controls: Controls, day: Day) -> Exposures {
+  // Each worker meets each machine's dust on their own rota, in that day's air, and nothing else.
+  claim every worker: Worker {
+    every machine: Machine {
+      spec days_air = ventilation.ventilate(controls, factory.wind_on(day))
+      spec plume = plume_of(machine, conditions, days_air, rota.weekday_of(day))
+      spec tasks = rota.tasks_of(worker, rota.weekday_of(day))
+      every route: Route {
+        level_from(result[Int(worker)].intakes, machine, route)
+          == met(plume, tasks, conditions.closeness_of(worker), route)
+      }
+    }
+  }
+
   weekday = rota.weekday_of(day)
   ventilated = ventilation.ventilate(controls, factory.wind_on(day))
   plumes = Machine.all.map(machine => plume_of(machine, conditions, ventilated, weekday))
   var exposures = [Exposure { intakes: [] }; 8]
   for at, worker in Worker.all {
+    invariant every done in Worker.all[..at] {
+      done_tasks = rota.tasks_of(done, weekday)
+      has_met(exposures[Int(done)], plumes, done_tasks, conditions.closeness_of(done))
+    }
+
     (tasks, closeness) = (rota.tasks_of(worker, weekday), conditions.closeness_of(worker))
-    intakes = plumes.flat_map(plume => breathe(plume, tasks, closeness))
-    exposures[at].intakes = intakes.filter(intake => intake.level > 0)
+    exposures[at] = exposure_to(plumes, tasks, closeness)
+  }
+
+  prove every machine: Machine {
+    plumes[Int(machine)] == plume_of(machine, conditions, ventilated, weekday)
   }
 
   exposures
+}
+
+// `plumes` has one for each Machine, at its position.
+fn exposure_to(plumes: [Plume], tasks: [Task; hours_in_shift], closeness: Size) -> Exposure {
+  proved require plumes.size == 6 and every at, plume in plumes { Int(plume.machine) == at }
+
+  claim has_met(result, plumes, tasks, closeness)
+
+  var intakes = List<Intake>()
+  for at, plume in plumes {
+    invariant every machine: Machine {
+      every route: Route {
+        level_from(intakes, machine, route)
+          == if Int(machine) < at { met(plumes[Int(machine)], tasks, closeness, route) } else { 0 }
+      }
+    }
+
+    taken = breathe(plume, tasks, closeness)
+    prove taken == [taken[0], taken[1], taken[2]]
+    prove every machine: Machine {
+      every route: Route {
+        level_from(taken, machine, route)
+          == if Int(machine) == at { met(plume, tasks, closeness, route) } else { 0 }
+      }
+    }
+
+    intakes += taken
+  }
+
+  Exposure { intakes: intakes.filter(intake => intake.level > 0) }
+}
+
+spec fn has_met(exposure: Exposure, plumes: [Plume], tasks: [Task; 8], closeness: Size) -> Bool {
+  every plume in plumes {
+    every route: Route {
+      level_from(exposure.intakes, plume.machine, route) == met(plume, tasks, closeness, route)
+    }
+  }
+}
+
+spec fn level_from(intakes: [Intake], machine: Machine, route: Route) -> Int {
+  intakes.sum(intake => {
+    if intake.machine == machine and intake.route == route { intake.level } else { 0 }
+  })
+}
+
+// The µg/m³ that a plume adds to someone's eight-hour average, by one route.
+spec fn met(plume: Plume, tasks: [Task; 8], closeness: Size, route: Route) -> Int {
+  whole_shift = [0, 1, 2, 3, 4, 5, 6, 7]
+  if route is :close_up {
+    at_face = whole_shift.sum(hour => {
+      if tasks[hour].machine == plume.machine { plume.escaped[hour] } else { 0 }
+    })
+
+    return at_face * closeness / (100 * 900) / 8
+  }
+
+  in_the_air = whole_shift.sum(hour => {
+    room = tasks[hour].room
+    is_by_route = (room == plume.machine.room) == (route is :same_room)
+    if is_by_route { plume.haze[hour][Int(room)] } else { 0 }
+  })
+
+  in_the_air / 8
 }
 
 fn plume_of(
@@ -53,6 +139,21 @@ fn plume_of(
   ventilated: Ventilation,
   weekday: Weekday,
 ) -> Plume {
+  claim result.machine == machine
+
+  // A machine gives off dust while someone works at it, less what its own hood catches.
+  spec uncaught = 100 - (ventilated.captures.get(machine) else 0)
+  claim every hour in 0..8 {
+    is_used = any worker in Worker.all { rota.tasks_of(worker, weekday)[hour].machine == machine }
+    result.escaped[hour] == if is_used { conditions.dust_from(machine) * uncaught / 100 } else { 0 }
+  }
+
+  claim dust.follows(
+    result.haze,
+    Release { air: ventilated.air, source: machine.room, released: result.escaped },
+    8,
+  )
+
   captured = ventilated.captures.get(machine) else 0  // It may have no hood.
   var escaped: [Size; hours_in_shift] = [0; hours_in_shift]
   for hour in 0..hours_in_shift {
@@ -66,6 +167,12 @@ fn plume_of(
 
 // What someone takes in from one machine, as they move through their tasks.
 fn breathe(plume: Plume, tasks: [Task; hours_in_shift], closeness: Size) -> List<Intake> {
+  claim result.size == 3 and every at, intake in result {
+    intake.machine == plume.machine
+      and intake.route == Route.all[at]
+      and intake.level == met(plume, tasks, closeness, intake.route)
+  }
+
   machine = plume.machine
   at_face = hours.sum(hour => if tasks[hour].machine == machine { plume.escaped[hour] } else { 0 })
   all_rooms = hours.sum(hour => plume.haze[hour][Int(tasks[hour].room)])
