@@ -122,8 +122,12 @@ pub fn Game.samples(self) -> List<Sample> {
     }
   }
 
+  claim are_reported(result, reports(@shifts, @shifts.size))
+
   var taken = List<Sample>()
   for at, shift in @shifts {
+    invariant are_reported(taken, reports(@shifts, at))
+
     day = at + 1
     is_back = if @today() is some(today) { day + lab_days <= today } else { true }
     taken += shift.sampled.map(worker => {
@@ -149,6 +153,27 @@ spec fn is_true_report(sample: Sample, shifts: [Shift]) -> Bool {
   }
 }
 
+spec data Report { day: Int, worker: Worker, level: Int? }
+
+// What the lab says of the first days' samples, in the order in which they were taken.
+spec fn reports(shifts: [Shift], days: Int) -> [Report] {
+  if days <= 0 or days > shifts.size { return [] }
+  shift = shifts[days - 1]
+  is_due = shifts.size > days or shifts.size == 20
+  reports(shifts, days - 1) + shift.sampled.map(worker => {
+    level = shift.exposures[Int(worker)].intakes.sum(it => it.level)
+    Report { day: days, worker, level: if is_due { some(level) } else { none } }
+  })
+}
+
+spec fn are_reported(samples: [Sample], reported: [Report]) -> Bool {
+  samples.size == reported.size and every at, sample in samples {
+    sample.day == reported[at].day
+      and sample.worker == reported[at].worker
+      and sample.level == reported[at].level
+  }
+}
+
 pub data Month { seed: Seed, shifts: List<Shift> }
 
 // All that was hidden, or none while there are still shifts to work.
@@ -157,4 +182,40 @@ pub fn Game.reveal(self) -> Month? {
   claim if result is some(month) { month.seed == @seed and month.shifts == @shifts }
 
   if @today() is none { Month { seed: @seed, shifts: @shifts } } else { none }
+}
+
+// Whether two games have the same controls, and had samplers on the same people each day.
+pub spec fn Game.was_played_like(self, other: Game) -> Bool {
+  identical(@controls, other.controls)
+    and @shifts.size == other.shifts.size
+    and every at, shift in @shifts { shift.sampled == other.shifts[at].sampled }
+}
+
+// Whether the samples that are back from the lab have the same results in another game. It says
+// nothing of those still at the lab, of anyone who wore no sampler, or of where the dust came from.
+pub spec fn Game.has_results_like(self, other: Game) -> Bool {
+  @shifts.size == other.shifts.size and every at, shift in @shifts {
+    every worker in shift.sampled {
+      if @shifts.size > at + 1 or @shifts.size == 20 {
+        shift.exposures[Int(worker)].intakes.sum(it => it.level)
+          == other.shifts[at].exposures[Int(worker)].intakes.sum(it => it.level)
+      }
+    }
+  }
+}
+
+pub proof fn samples_are_alike(a: Game, b: Game) {
+  require a.was_played_like(b) and a.has_results_like(b)
+
+  claim if a.samples() returns first and b.samples() returns second { first == second }
+
+  reports_are_alike(a, b, a.shifts.size)
+}
+
+proof fn reports_are_alike(a: Game, b: Game, days: Size) {
+  require a.was_played_like(b) and a.has_results_like(b)
+
+  claim reports(a.shifts, days) == reports(b.shifts, days)
+
+  if days > 0 { reports_are_alike(a, b, days - 1) }
 }

@@ -10,7 +10,7 @@ import ./controls { Fan, Hood }
 import ./factory { Door, Machine }
 import ./game { Game, Move }
 import ./game_view { GameSummary, GameView }
-import ./refusal
+import ./replies
 import ./review { Review }
 import ./rota { Worker }
 import ./state { database }
@@ -70,14 +70,11 @@ fn show(caller: SignedIn<Text>, request: Request, id: Str) -> GameView {
 
 fn show_air(caller: SignedIn<Text>, request: Request, id: Str) -> AirView {
   shown = database.read(request, state => access.game(state, access.viewer_for(caller), id))
-  AirView(shown.controls, shown.today() else factory.days_in_month)
+  replies.air(shown)
 }
 
 fn show_review(caller: SignedIn<Text>, request: Request, id: Str) -> Review {
-  database.read(request, state => {
-    shown = access.game(state, access.viewer_for(caller), id)
-    Review(shown.reveal() else fail refusal.explain(:month_not_over))
-  })
+  database.read(request, state => replies.review(access.game(state, access.viewer_for(caller), id)))
 }
 
 data HoodOrder is Json { machine: Machine, hood: Hood }
@@ -109,8 +106,8 @@ fn play(caller: SignedIn<Text>, request: Request, id: Str, move: Move) -> Respon
   database.write(request, caller, (state, tx) => {
     viewer = access.writer_for(tx)
     var played = access.game(state, viewer, id)
-    played.play(move) catch reason { fail refusal.explain(reason) }
+    view = replies.move(id, edit played, move)
     state.games.put(viewer.key(id), Private(tx.user_id, played))
-    http.json_of(200, GameView(id, played))
+    http.json_of(200, view)
   })
 }

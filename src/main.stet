@@ -14,6 +14,7 @@ import ./access
 import ./accounts
 import ./games
 import ./handbook
+import ./secrecy
 import ./state { database }
 
 // A saved game can only be read for its owner, once they've signed in or in a change that's made

@@ -1,0 +1,22 @@
+// What a player is told of one game. The routes send just what these return, and secrecy.stet
+// proves that none of it gives a hint, so put any new reply here and add it there.
+import ./air_view { AirView }
+import ./game { Game, Move }
+import ./game_view { GameView }
+import ./refusal
+import ./review { Review }
+import ./factory
+
+pub fn air(game: Game) -> AirView {
+  AirView(game.controls, game.today() else factory.days_in_month)
+}
+
+pub fn review(game: Game) -> Review {
+  Review(game.reveal() else fail refusal.explain(:month_not_over))
+}
+
+// Makes a move, and returns the game as it then stands.
+pub fn move(id: Str, edit game: Game, made: Move) -> GameView {
+  game.play(made) catch reason { fail refusal.explain(reason) }
+  GameView(id, game)
+}

@@ -1,0 +1,64 @@
+// Proves that samplers are the only way to learn anything before the review. Each proof takes two
+// games that were played alike, whatever their seeds and their exposures, and compares the replies.
+// Nothing calls this code.
+import error
+import ./game { Game, Move }
+import ./game_view { GameSummary, GameView }
+import ./replies
+import ./review { Review }
+import ./conditions { Seed }
+
+type Outcome<T> = replied(T) | refused(error.Error)
+
+fn review_outcome(game: Game) -> Outcome<Review> {
+  :replied(replies.review(game) catch refusal { return :refused(refusal) })
+}
+
+fn move_outcome(id: Str, edit game: Game, move: Move) -> Outcome<GameView> {
+  :replied(replies.move(id, edit game, move) catch refusal { return :refused(refusal) })
+}
+
+// New games start alike.
+pub proof fn seed_is_hidden(seed: Seed, other: Seed) {
+  claim Game(seed).was_played_like(Game(other)) and Game(seed).has_results_like(Game(other))
+}
+
+// A game's own view shows nothing but the results that are back from the lab.
+pub fn view_shows_only_results(id: Str, a: Game, b: Game) -> ProofOnly<Bool> fails nothing {
+  proved require a.was_played_like(b) and a.has_results_like(b)
+
+  claim result
+
+  proof game.samples_are_alike(a, b)
+  (first, second) = (GameView(id, a), GameView(id, b))
+  proof_only(identical(first, second))
+}
+
+// Until the month is over, the list, the air view and the review's refusal show nothing at all.
+pub fn other_views_give_no_hint(id: Str, a: Game, b: Game) -> ProofOnly<Bool> fails nothing {
+  proved require a.was_played_like(b) and a.today() is not none
+
+  claim result
+
+  first = (GameSummary(id, a), replies.air(a), review_outcome(a))
+  second = (GameSummary(id, b), replies.air(b), review_outcome(b))
+  proof_only(identical(first, second))
+}
+
+// A move is refused in both games for the same reason, or else shows nothing but the results that
+// are then back. Either way the games are still played alike, so this holds for every later move.
+pub fn move_gives_no_hint(id: Str, edit a: Game, edit b: Game, move: Move) -> ProofOnly<Bool>
+    fails nothing {
+  proved require a.was_played_like(b)
+
+  claim result
+
+  first = move_outcome(id, edit a, move)
+  second = move_outcome(id, edit b, move)
+  prove a.was_played_like(b)
+  proof if a.has_results_like(b) { game.samples_are_alike(a, b) }
+  was_refused = first is :refused(_) or second is :refused(_)
+  proof_only(
+    a.was_played_like(b) and if was_refused or a.has_results_like(b) { identical(first, second) }
+  )
+}
