@@ -8,6 +8,7 @@ import server/two_worlds
 import ./conditions { Conditions }
 import ./controls { Controls }
 import ./exposure
+import ./factory { Machine }
 import ./rota { Worker }
 
 fn with_server(scenario: fn()) { scenarios.run(main, scenario) }
@@ -205,6 +206,90 @@ test "without samplers, two factories look alike until the review" with scenario
     expect reviews[0].int_at("workers.7.daily_mg_m3.size") == 20
     expect work(ann, paths[0], 21).text_at("error") == "month_is_over"
   })
+}
+
+// A reply, without its time and length, the game's id, or the results that are back.
+fn blanked(reply: Reply, path: Str, results: [Text]) -> Text {
+  var body = reply.body.replace(path.trim_prefix("/games/"), "")
+  for result in results { body = body.replace("\"mg_m3\":{result}}", "}") }
+  headers =
+    reply.header_text.lines().filter(line => { line.cut(':').0 is not "date" | "content-length" })
+
+  "{reply.status()} {headers} {body}"
+}
+
+test "a secret factory looks like any other, but for the results that are back" with scenarios {
+  with_server(() => {
+    players = [sign_up("ann"), sign_up("bo")]
+    started = [players[0].post("/games", `{}`), players[1].post("/games", `{"seed":1}`)]
+    paths = started.map(reply => "/games/" + reply.text_at("id"))
+    expect blanked(started[0], paths[0], []) == blanked(started[1], paths[1], [])
+
+    for day in 1..=19 {
+      seen = [0, 1].map(at => {
+        (player, path) = (players[at], paths[at])
+        worked = work(player, path, day, [Worker.all[day % 8].name])
+        back = List.filled_by(day - 1, sample => worked.json_at("samples.{sample}.mg_m3"))
+        replies = [
+          worked,
+          work(player, path, day),
+          buy(player, path, Machine.all[day % 6].name, "arm"),
+          player.put("{path}/fans", mill_fan),
+          player.put("{path}/doors", `{"propped":["east_door"]}`),
+          player.get(path),
+          player.get("{path}/air"),
+          player.get("{path}/review"),
+          player.get("/games"),
+        ]
+
+        replies.map(reply => blanked(reply, path, back))
+      })
+
+      expect seen[0] == seen[1]
+    }
+  })
+}
+
+// Plays a month with nothing done, and returns its review.
+fn idle_review(player: TestClient, path: Str) -> Reply {
+  for day in 1..=20 { _ = work(player, path, day) }
+  player.get("{path}/review")
+}
+
+test "the server picks a new seed for each game, and the review gives the one it played"
+    with scenarios {
+  with_server(() => {
+    ann = sign_up("ann")
+    reviews =
+      List.filled_by(2, _ => idle_review(ann, "/games/" + ann.post("/games", `{}`).text_at("id")))
+    expect reviews[0].int_at("seed") != reviews[1].int_at("seed")
+    expect idle_review(ann, new_game(ann, reviews[0].int_at("seed"))).body == reviews[0].body
+  })
+}
+
+// This finds each route by itself, and compares headers too. The player is the outsider here, and
+// it takes someone who can tell the worlds apart, so her teacher props a different door in each.
+test "no route tells a player her seed, or a sample that's at the lab" with scenarios {
+  // The next shift is the last, and is meant to tell her both.
+  two_worlds.run(with_server, except: ["POST /games/:id/shifts"], scene: worlds => {
+    (teacher, ann) = (sign_up("teacher"), sign_up("ann"))
+    started = worlds.secretly_either(
+      owner: teacher,
+      outsiders: [ann],
+      () => start_beside(teacher, ann, `{}`, "east_door"),
+      () => start_beside(teacher, ann, `{"seed":1}`, "yard_door"),
+    )
+
+    path = "/games/" + started.text_at("id")
+    _ = buy(ann, path, "router", "arm")
+    for day in 1..=18 { _ = work(ann, path, day) }
+    _ = work(ann, path, 19, ["ada", "cleo", "fay"])
+  })
+}
+
+fn start_beside(teacher: TestClient, player: TestClient, options: Str, door: Text) -> Reply {
+  _ = teacher.put("{new_game(teacher)}/doors", json.object().put("propped", [door]).finish())
+  player.post("/games", options)
 }
 
 test "games are listed newest first, with a score once they're over" with scenarios {
