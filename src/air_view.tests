@@ -12,3 +12,20 @@ test "the flows that are shown add up to each room's totals" (plan: Plan, day: D
 
   expect view.flows.all(flow => flow.m3_h >= flow.back_m3_h)
 }
+
+// figures/shifts.py works out what the hoods catch.
+test "the view has the day's wind, and what each hood catches in it" {
+  figures: List<(Day, Side?, [Int; 3])> = [
+    (16, :south, [43, 86, 57]),
+    (12, :north, [42, 82, 56]),
+    (8, :east, [44, 82, 56]),
+    (19, :west, [43, 82, 53]),
+    (10, none, [43, 83, 57]),
+  ]
+
+  (day, wind, percents) = each(figures)
+  view = AirView(plans.fitted().controls(), day)
+  expect view.day == day and view.wind_from == wind
+  expect view.hoods.map(hood => (hood.machine, hood.capture_percent))
+    == [(:rip_saw, percents[0]), (:trimmer, percents[1]), (:belt_sander, percents[2])]
+}

@@ -49,6 +49,13 @@ test "anyone can read the handbook" with scenarios {
     expect handbook.json_at("doors.0.between") == `["outdoors","store"]`
     expect handbook.text_at("workers.0.hours.monday.0") == "saw"
     expect handbook.text_at("month.1.weekday") == "tuesday"
+    expect ["budget", "samplers", "lab_days", "fans"].map(name => handbook.int_at(name))
+      == [3_000, 3, 2, 2]
+    expect handbook.json_at("exposure_limit_mg_m3") == "3.000"
+    expect handbook.json_at("hoods.0")
+      == `{"hood":"arm","price":600,"flow_m3_h":400,"best_capture_percent":60}`
+    expect handbook.json_at("machines.0")
+      == `{"machine":"chipper","room":"store","usual_dust_mg_h":1500}`
   })
 }
 
@@ -140,6 +147,23 @@ test "orders that arrive together can't overspend" with scenarios {
 
 fn work(player: TestClient, path: Str, day: Int, samplers: List<Text> = []) -> Reply {
   player.post("{path}/shifts", json.object().put("day", day).put("samplers", samplers).finish())
+}
+
+test "each day's air view has the handbook's wind, and the last one stays" with scenarios {
+  with_server(() => {
+    ann = sign_up("ann")
+    (path, handbook) = (new_game(ann), anonymous().get("/factory"))
+    _ = buy(ann, path, "router", "booth")
+    _ = ann.put("{path}/fans", `{"fans":[{"from":"outdoors","to":"mill","speed":"high"}]}`)
+    for day in 1..=20 {
+      air = ann.get("{path}/air")
+      expect air.int_at("day") == day
+      expect air.json_at("wind_from") == handbook.json_at("month.{day - 1}.wind_from")
+      expect air.json_at("hoods") == `[{"machine":"router","capture_percent":95}]`
+      _ = work(ann, path, day)
+      if day == 20 { expect ann.get("{path}/air").body == air.body }
+    }
+  })
 }
 
 test "a sample's result is shown two days later" with scenarios {
@@ -254,6 +278,26 @@ test "a secret factory looks like any other, but for the results that are back" 
 fn idle_review(player: TestClient, path: Str) -> Reply {
   for day in 1..=20 { _ = work(player, path, day) }
   player.get("{path}/review")
+}
+
+test "the review is sent with the figures that were worked out apart from the code" with scenarios {
+  with_server(() => {
+    ann = sign_up("ann")
+    review = idle_review(ann, new_game(ann, seed: 7))
+    expect review.text_at("worst_worker") == "ada" and review.text_at("workers.7.worker") == "hana"
+    expect review.json_at("machines.1") == `{"machine":"rip_saw","percent_of_usual_dust":400}`
+    expect review.int_at("workers.7.percent_of_usual_closeness") == 130
+
+    // figures/shifts.py gives Ada 8.340 mg/m³ on day 10.
+    expect (micrograms(review, "workers.0.daily_mg_m3.9") - 8_340).abs() <= 10
+    averages = List.filled_by(8, at => micrograms(review, "workers.{at}.average_mg_m3"))
+    expect micrograms(review, "factory_average_mg_m3") == averages.sum() / 8
+    expect micrograms(review, "worst_if_nothing_done_mg_m3") == averages[0]
+  })
+}
+
+fn micrograms(reply: Reply, path: Str) -> Int {
+  json.decode<exposure.Milligrams>(reply.json_at(path)).units
 }
 
 test "the server picks a new seed for each game, and the review gives the one it played"

@@ -54,3 +54,56 @@ test "each source is credited with its own dust" {
     Source { machine: :router, made_in: :mill, route: :close_up, mg_m3: 0.1 },
   ]
 }
+
+test "the review's figures, for a month that's made up by hand" {
+  // Ada is at the limit every day. Ben has a single day just over it, and Hana breathes nothing.
+  var shifts = List.filled(20, shift_of([3_000, 1_000, 2_000, 500, 400, 300, 200, 0]))
+  shifts[4] = shift_of([3_000, 3_001, 2_000, 500, 400, 300, 200, 0])
+  review = Review(Month { seed: 7, shifts })
+
+  expect review.score == 50 and review.passed and review.worst_mg_m3 == 3
+  expect review.factory_average_mg_m3 == 0.937  // 7.5 over eight workers, rounded down
+  expect review.machines.map(it => (it.machine, it.percent_of_usual_dust)) == [
+    (:chipper, 25),
+    (:rip_saw, 400),
+    (:router, 50),
+    (:belt_sander, 100),
+    (:hand_sander, 35),
+    (:trimmer, 200),
+  ]
+
+  expect review.workers.map(it => {
+    (it.worker, it.average_mg_m3, it.days_over_limit, it.percent_of_usual_closeness)
+  })
+    == [
+      (:ada, 3, 0, 100),
+      (:cleo, 2, 0, 80),
+      (:ben, 1.1, 1, 100),
+      (:dev, 0.5, 0, 110),
+      (:eli, 0.4, 0, 90),
+      (:fay, 0.3, 0, 190),
+      (:gus, 0.2, 0, 70),
+      (:hana, 0, 0, 130),
+    ]
+
+  expect review.workers[2].daily_mg_m3[4] == 3.001 and review.workers[7].sources.is_empty()
+}
+
+fn shift_of(levels: [Size; 8]) -> Shift {
+  var exposures = [exposure.Exposure { intakes: [] }; 8]
+  for at, level in levels {
+    if level > 0 {
+      exposures[at].intakes.push(exposure.Intake { machine: :router, route: :close_up, level })
+    }
+  }
+
+  Shift { sampled: [], exposures }
+}
+
+test "whatever was done, the review compares it with the same month left alone" {
+  seed = each(1, 7)
+  (idle, fitted) =
+    (review_of(finished_game(seed, Plan {})), review_of(finished_game(seed, plans.fitted())))
+  expect fitted.worst_if_nothing_done_mg_m3 == idle.worst_mg_m3
+  expect fitted.worst_mg_m3 < idle.worst_mg_m3
+}
