@@ -39,6 +39,12 @@ pub fn Game.today(self) -> Day? {
   Day.of(@shifts.size + 1)
 }
 
+// Whether this has an earlier game's seed, and every day that had been worked in it.
+pub fn Game.goes_on_from(self, earlier: Game) -> Bool {
+  worked = earlier.shifts.size
+  @seed == earlier.seed and @shifts.size >= worked and @shifts[..worked] == earlier.shifts
+}
+
 pub type Move =
   | buy_hood(Machine, Hood)
   | set_fans(List<Fan>)

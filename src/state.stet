@@ -3,6 +3,7 @@
 import server/private_rows { Private }
 import server/saved_state { Tx }
 import server/store
+import ./access
 import ./game { Game }
 
 const max_games = 200
@@ -27,11 +28,26 @@ pub State is saved_state.Stored {
     State { games } = after  // A new table won't compile until it's listed here.
 
     only_own_games = games.all_changes(before.games, ((owner, _), _, _) => owner == tx.user_id)
-    tx.guard_rule("a member can change only their own games", only_own_games)
+    kept_only_own_games = tx.keeps_rule("a member can change only their own games", only_own_games)
+    proved require kept_only_own_games
 
     // A game's owner decides who can read it.
     true_owner = games.all_new_values(before.games, row => row.owner, id => id == tx.user_id)
-    tx.guard_rule("a game belongs to the member who started it", true_owner)
+    kept_true_owner = tx.keeps_rule("a game belongs to the member who started it", true_owner)
+    proved require kept_true_owner
+
+    // A Game's own methods keep this, but a route could still save another Game in its place.
+    viewer = access.writer_for(tx)
+    only_goes_on = games.all_changes(before.games, (_, old_row, new_row) => {
+      (some(was), some(now)) = (old_row, new_row) else return true
+      access.read_game(viewer, was) is some(earlier)
+        and access.read_game(viewer, now) is some(later)
+        and later.goes_on_from(earlier)
+    })
+
+    kept_only_goes_on =
+      tx.keeps_rule("a game keeps its seed and the days that were worked", only_goes_on)
+    proved require kept_only_goes_on
 
     tx.guard_rule(
       "a member has at most 200 games",

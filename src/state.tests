@@ -1,5 +1,7 @@
 // These tests break each rule in `State.rules` on purpose. The routes never do, so nothing else
 // would notice if a rule were weakened or removed.
+import ./conditions { Seed }
+import ./game { Move }
 
 // Returns whether the rules let `user_id` make this edit, starting from a State in which Ann has
 // one game.
@@ -25,6 +27,30 @@ test "a member can change only their own games" {
 test "a game belongs to the member who started it" {
   game = Private("ann", Game(1))
   expect not is_allowed("bo", state => state.games.insert(("bo", "1"), game))
+}
+
+// Returns whether Ann may save `later` in place of `earlier`.
+fn may_replace(earlier: Game, later: Game) -> Bool {
+  var before = State {}, after = State {}, tx = saved_state.fake_tx("ann", Moment.epoch())
+  before.games.put(("ann", "0"), Private("ann", earlier))
+  after.games.put(("ann", "0"), Private("ann", later))
+  saved_state.run_rules(before, after, edit tx)
+  tx.broken_rule is none
+}
+
+fn played(seed: Seed, moves: [Move]) -> Game {
+  var game = Game(seed)
+  for move in moves { game.play(move) }
+  game
+}
+
+test "a game keeps its seed and the days that were worked" {
+  (monday, booth) = (Move.work_shift(1, [:ada]), Move.buy_hood(:rip_saw, :booth))
+  expect may_replace(played(1, [monday]), played(1, [monday, booth, :work_shift(2, [])]))
+  expect not may_replace(Game(1), Game(2))
+  expect not may_replace(played(1, [monday]), Game(1))
+  expect not may_replace(played(1, [monday]), played(1, [booth, monday]))
+  expect not may_replace(played(1, [monday]), played(1, [:work_shift(1, [:ben])]))
 }
 
 test "a member has at most 200 games" {
