@@ -24,6 +24,14 @@ pub data SampleView { day: Int, worker: Worker, mg_m3: Milligrams? }
 pub SampleView is Json { writes_null = true }
 
 pub fn GameView.new(id: Str, game: Game) -> GameView {
+  // It shows each sample as the lab reports it.
+  spec reported = game.samples()
+  claim result.samples.size == reported.size and every at, shown in result.samples {
+    shown.day == reported[at].day
+      and shown.worker == reported[at].worker
+      and shown.mg_m3?.units == reported[at].level
+  }
+
   GameView {
     id,
     today: game.today(),

@@ -6,7 +6,7 @@ import ./exposure { Milligrams, Route }
 import ./factory { Machine, Space }
 import ./game { Month, Shift }
 import ./rota { Worker }
-import ./score { Score }
+import ./score { Score, month_average }
 
 pub data Review {
   score: Int,
@@ -37,6 +37,20 @@ pub data WorkerReview {
 pub data Source { machine: Machine, made_in: Space, route: Route, mg_m3: Milligrams }
 
 pub fn Review.new(month: Month) -> Review {
+  claim result.score == Score(month.shifts).points
+  claim result.passed == every worker: Worker { month_average(month.shifts, worker) <= 3_000 }
+  claim result.worst_mg_m3.units == month_average(month.shifts, result.worst_worker)
+  claim every worker: Worker {
+    month_average(month.shifts, worker) <= result.worst_mg_m3.units
+  }
+
+  // Nobody is left out.
+  claim result.workers.size == 8 and every worker: Worker {
+    any reviewed in result.workers {
+      reviewed.worker == worker and is_true_review(reviewed, month.shifts)
+    }
+  }
+
   scored = Score(month.shifts)
   hidden = Conditions(month.seed, 1)
   workers = Worker.all.map(worker => review_worker(worker, month.shifts, scored, hidden))
@@ -53,6 +67,17 @@ pub fn Review.new(month: Month) -> Review {
     }),
     workers: workers.sorted_by(reviewed => -reviewed.average_mg_m3.units),
   }
+}
+
+// A worker's review has their exposure on each day, their average, and sources that add up to it.
+spec fn is_true_review(reviewed: WorkerReview, shifts: [Shift]) -> Bool {
+  reviewed.average_mg_m3.units == month_average(shifts, reviewed.worker)
+    and reviewed.sources.sum(source => source.mg_m3.units) == reviewed.average_mg_m3.units
+    and reviewed.daily_mg_m3.size == shifts.size
+    and every at, shift in shifts {
+      reviewed.daily_mg_m3[at].units
+        == shift.exposures[Int(reviewed.worker)].intakes.sum(it => it.level)
+    }
 }
 
 fn highest_average(scored: Score) -> Milligrams {
@@ -76,6 +101,10 @@ fn review_worker(
   scored: Score,
   hidden: Conditions,
 ) -> WorkerReview {
+  proved require scored.averages[Int(worker)] == month_average(shifts, worker)
+
+  claim result.worker == worker and is_true_review(result, shifts)
+
   daily = shifts.map(shift => shift.exposures[Int(worker)].level())
   average = Milligrams.units(scored.averages[Int(worker)])
   WorkerReview {
@@ -91,18 +120,35 @@ fn review_worker(
 
 // Shares a worker's average out among all that they took in, so that rounding loses none of it.
 fn sources_of(worker: Worker, shifts: [Shift], average: Milligrams) -> List<Source> {
+  proved require average.units == month_average(shifts, worker)
+
+  claim result.sum(source => source.mg_m3.units) == average.units
+
   var totals = Map<(Machine, Route), Int>()
-  for shift in shifts {
+  for done, shift in shifts {
+    invariant if totals.is_empty() {
+      every it in shifts[..done] { it.exposures[Int(worker)].intakes.is_empty() }
+    }
+
     for intake in shift.exposures[Int(worker)].intakes {
       totals.get_or_insert((intake.machine, intake.route), 0) += intake.level
+    }
+  }
+
+  prove if totals.is_empty() {
+    every shift in shifts {
+      shift.exposures[Int(worker)].intakes.sum(it => it.level) == 0
     }
   }
 
   if totals.is_empty() { return [] }
   shares = average.split_by_weights(totals.values()) else panic("each saved intake is above 0")
 
+  prove every share in shares { share.units >= 0 }
   var sources = List<Source>()
   for at, (machine, route) in totals.keys() {
+    invariant sources.sum(source => source.mg_m3.units) == shares[..at].sum(share => share.units)
+
     if shares[at] > 0 {
       sources.push(Source { machine, made_in: machine.room, route, mg_m3: shares[at] })
     }

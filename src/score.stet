@@ -26,7 +26,7 @@ pub proof fn more_dust_never_scores_higher(less: Size, more: Size) {
 // `averages` has each worker's µg/m³ over the month, at their position.
 pub data Score { averages: [Size; 8], worst: Worker, points: Int }
 
-spec fn month_average(shifts: [Shift], worker: Worker) -> Int {
+pub spec fn month_average(shifts: [Shift], worker: Worker) -> Int {
   shifts.sum(shift => shift.exposures[Int(worker)].intakes.sum(intake => intake.level)) / 20
 }
 
