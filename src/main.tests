@@ -205,6 +205,46 @@ test "whatever fails, an accepted shift is kept and a retry doesn't work another
   })
 }
 
+test "whatever fails, an accepted hood, fan or door is kept, and a retry costs nothing more"
+    with scenarios {
+  (method, route, body) = each(
+    ("POST", "hoods", `{"machine":"router","hood":"booth"}`),
+    ("PUT", "fans", mill_fan),
+    ("PUT", "doors", `{"propped":["east_door"]}`),
+  )
+
+  with_server(() => {
+    ann = sign_up("ann")
+    path = new_game(ann)
+    before = ann.get(path).body
+    reply = simulate(() => ann.call(method, "{path}/{route}", body))
+    saved = ann.get(path).body
+    if reply.end is :status(200) { expect saved == reply.body }
+
+    retried = ann.call(method, "{path}/{route}", body)
+    expect retried.status() == 200 and retried.body != before
+    expect retried.int_at("money_left") == if route == "hoods" { 1_500 } else { 3_000 }
+    expect saved == before or saved == retried.body
+  })
+}
+
+test "different moves that arrive together are all kept" with scenarios {
+  with_server(() => {
+    ann = sign_up("ann")
+    path = new_game(ann)
+    replies = simulate(only: [], () => tasks.map_index(4, at => match at {
+      0 => buy(ann, path, "router", "booth")
+      1 => ann.put("{path}/fans", mill_fan)
+      2 => ann.put("{path}/doors", `{"propped":["east_door"]}`)
+      else => work(ann, path, 1, ["ada"])
+    }))
+
+    expect replies.all(reply => reply.status() == 200)
+    saved = ann.get(path)
+    expect ["hoods", "fans", "propped", "samples"].all(part => saved.int_at("{part}.size") == 1)
+  })
+}
+
 test "without samplers, two factories look alike until the review" with scenarios {
   with_server(() => {
     ann = sign_up("ann")
