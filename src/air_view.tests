@@ -13,6 +13,15 @@ test "the flows that are shown add up to each room's totals" (plan: Plan, day: D
   expect view.flows.all(flow => flow.m3_h >= flow.back_m3_h)
 }
 
+test "each stream is shown at the opening that it passes through" (plan: Plan, day: Day) {
+  flows = AirView(plan.controls(), day).flows
+  streams = ventilation.ventilate(plan.controls(), factory.wind_on(day)).air.streams
+  for opening in Opening.all {
+    expect flows.filter(it => it.through == opening).sum(it => it.m3_h + it.back_m3_h)
+      == streams.filter(it => it.through == opening).sum(it => it.flow)
+  }
+}
+
 // figures/shifts.py works out what the hoods catch.
 test "the view has the day's wind, and what each hood catches in it" {
   figures: List<(Day, Side?, [Int; 3])> = [

@@ -48,6 +48,7 @@ test "anyone can read the handbook" with scenarios {
     expect handbook.int_at("rooms.size") == 6 and handbook.int_at("month.size") == 20
     expect handbook.json_at("doors.0.between") == `["outdoors","store"]`
     expect handbook.text_at("workers.0.hours.monday.0") == "saw"
+    expect handbook.text_at("workers.0.hours.friday.6") == "chip"
     expect handbook.text_at("month.1.weekday") == "tuesday"
     expect ["budget", "samplers", "lab_days", "fans"].map(name => handbook.int_at(name))
       == [3_000, 3, 2, 2]
@@ -77,6 +78,8 @@ test "hoods, fans and doors outlast a crash, and a refused move changes nothing"
     expect buy(ann, path, "router", "booth").int_at("money_left") == 1_500
     expect ann.put("{path}/fans", mill_fan).text_at("fans.0.from") == "mill"
     accepted = ann.put("{path}/doors", `{"propped":["east_door","east_door"]}`)
+    expect accepted.json_at("hoods") == `[{"machine":"router","hood":"booth"}]`
+    expect accepted.json_at("fans") == `[{"from":"mill","to":"outdoors","speed":"high"}]`
     expect accepted.json_at("propped") == `["east_door"]`
 
     expect buy(ann, path, "router", "arm").text_at("error") == "hood_is_fixed"
@@ -347,6 +350,7 @@ test "the server picks a new seed for each game, and the review gives the one it
     reviews =
       List.filled_by(2, _ => idle_review(ann, "/games/" + ann.post("/games", `{}`).text_at("id")))
     expect reviews[0].int_at("seed") != reviews[1].int_at("seed")
+    expect reviews.any(review => review.int_at("seed") > 1_000_000)  // It's one of a billion.
     expect idle_review(ann, new_game(ann, reviews[0].int_at("seed"))).body == reviews[0].body
   })
 }
@@ -450,5 +454,31 @@ test "an old session needs the password to delete the account" with scenarios {
     wait(24h)
     expect ann.delete("/me").status() == 403
     expect ann.call("DELETE", "/me", `{"password":"ann password"}`).status() == 204
+  })
+}
+
+test "deleting an account takes its games off the disk, and nobody else's" with scenarios {
+  with_server(() => {
+    (ann, bo) = (sign_up("ann"), sign_up("bo"))
+    for _ in 0..2 { _ = new_game(ann) }
+    kept = new_game(bo)
+    expect scenarios.stored_rows("games").size == 3
+
+    expect ann.delete("/me").status() == 204
+    wait(1m)
+    expect scenarios.stored_rows("games").size == 1 and bo.get(kept).status() == 200
+  })
+}
+
+test "a player with 200 games can play on, but has to delete one to start another" with scenarios {
+  with_server(() => {
+    ann = sign_up("ann")
+    paths = List.filled_by(200, _ => new_game(ann))
+    refused = ann.post("/games", `{}`)
+    expect refused.status() == 409 and refused.contains("Delete one first.")
+    expect work(ann, paths[0], 1).status() == 200
+
+    _ = ann.delete(paths[1])
+    expect ann.post("/games", `{}`).status() == 201
   })
 }

@@ -25,6 +25,7 @@ test "the review agrees with itself, and with the lab" (seed: Seed, plan: Plan) 
     expect reviewed.average_mg_m3 <= review.worst_mg_m3
     expect reviewed.daily_mg_m3.sum(level => level).div(20, :down) == reviewed.average_mg_m3
     expect reviewed.sources.sum(source => source.mg_m3) == reviewed.average_mg_m3
+    expect reviewed.sources.all(source => source.made_in == source.machine.room)
     expect reviewed.days_over_limit == reviewed.daily_mg_m3.count(level => level > 3)
 
     samples = played.samples().filter(sample => sample.worker == reviewed.worker)
