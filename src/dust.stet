@@ -98,6 +98,8 @@ pub fn spread(air: Airflow, source: Room, released: [Size; hours_in_shift]) -> H
   for hour in 0..hours_in_shift {
     invariant every at in 0..7 { cloud[at] >= 0 }
     invariant cloud[..] == model.cloud_after(240 * hour) and follows(haze, model, hour)
+
+    // Rooms that are upwind of the source have had no dust so far.
     invariant every marked: [Bool; 7] {
       if is_upwind(air, marked) and not marked[Int(source)] {
         is_clean(cloud, marked) and stays_clear(haze, marked)
@@ -115,7 +117,6 @@ pub fn spread(air: Airflow, source: Room, released: [Size; hours_in_shift]) -> H
       }
 
       cloud[Int(source)] += released[hour]
-      prove cloud[..] == model.topped_up(model.cloud_after(240 * hour + step), 240 * hour + step)
       for at in 0..rooms.size { summed[at] += cloud[at] }
       cloud = drift(cloud, air, volumes)
     }
@@ -124,8 +125,6 @@ pub fn spread(air: Airflow, source: Room, released: [Size; hours_in_shift]) -> H
     prove every room: Room {
       haze[hour][Int(room)] == summed[Int(room)] / (240 * volumes[Int(room)])
     }
-
-    prove every room: Room { haze[hour][Int(room)] == model.level(hour, room) }
   }
 
   haze

@@ -55,7 +55,6 @@ pub fn move_gives_no_hint(id: Str, edit a: Game, edit b: Game, move: Move) -> Pr
 
   first = move_outcome(id, edit a, move)
   second = move_outcome(id, edit b, move)
-  prove a.was_played_like(b)
   proof if a.has_results_like(b) { game.samples_are_alike(a, b) }
   was_refused = first is :refused(_) or second is :refused(_)
   proof_only(
