@@ -63,12 +63,14 @@ The score is 100 / (1 + (w / 3)²), rounded down, where w is the worst-exposed w
 | Proved | Only tested |
 |-|-|
 | As much air leaves each room as enters it. A room's vents make up any difference | That this difference is what the pressures drive through the vents, to within rounding, and what fans, hoods, doors and wind do |
-| Moving dust neither makes nor loses any. It never reaches a room unless air flows there from its source's room | The amounts, which are compared with the textbook equation for mixed rooms, to within 2% |
-| What someone takes in from a machine depends on its dust only where and when they were there | Adding that up, and matching each worker to their rota and each machine to its hood |
-| Every sample is listed. Its result is its wearer's exposure for that shift, and is withheld until the next day's shift is over, or the month is | Turning that into the reply |
-| A game gives out its full record for the review only after the twentieth shift | That no other reply gives a hint, and that the review's sources add up |
-| The score is that of the worker with the highest average, and more dust for them never raises it. It's 50 or more just when nobody's average, rounded down to a µg/m³, is over 3 mg/m³ | Turning that into the review, and that sampling beats guessing |
-| The hoods never cost more than the budget. There are never more than two fans, or three samplers a shift. No move alters a day that was worked, and a refused move alters nothing | That moves which arrive together take turns, and that an accepted one outlasts a crash, a power cut or a full disk |
-| A saved game can be opened only as its owner, given that sign-in is right | That strangers can't tell that it exists |
+| At every 15-second step of a shift, the rooms and outdoors hold just the dust that has been released. Each stream of air carries its share, and a room's level for an hour is the average of those steps, rounded down. Dust never reaches a room unless air flows there from its source's room | That these steps come within 2% of the textbook equation for mixed rooms |
+| A machine gives off dust while someone works at it, less what its own hood catches. Each worker takes in just the dust that's where they are, hour by hour on their own rota, and their own share of the dust at their machine | Looking up the day's wind, weekday and workload, each machine's dustiness and each worker's closeness. Ten whole shifts are within 0.5% plus 0.01 mg/m³ of figures that figures/shifts.py works out without the program |
+| A game's view lists every sample. Its result is its wearer's exposure for that shift, and is withheld until the next day's shift is over, or the month is | Writing that as JSON |
+| Until the twentieth shift is over, two games that were played alike differ only in the results that are back, whatever their seeds. That covers a game's view, its line in the list, the air view, the review's refusal, and each move's reply or refusal | That the routes send just those replies, and that a seed which the server picks is a new one. Nothing checks how long a reply takes |
+| The score is that of the worker with the highest average, and more dust for them never raises it. It's 50 or more just when nobody's average, rounded down to a µg/m³, is over 3 mg/m³ | The score's formula, and that sampling beats guessing |
+| The review has that score, the worst-exposed worker, and everyone's exposure on each day. Each worker's sources add up to their average | Which machine and route each share is credited to, the order of the lists, and the review's other figures |
+| A move is accepted just when the month isn't over and it's allowed: a hood that's affordable and no worse than the last, up to two fans in openings of their own, any doors, or today's shift with up to three different wearers. It changes only what it names, and a refused move changes nothing. The hoods never cost more than 3,000 | Which refusal is given, that moves which arrive together take turns, and that an accepted one outlasts a crash, a power cut or a full disk |
+| No route changes a saved game's seed, or a day that was worked in it. Its owner can still delete the game | That a route makes the move that was asked for, and saves it |
+| A saved game can be opened or changed only as its owner, given that sign-in is right | That strangers can't tell that it exists, and that deleting an account deletes its games |
 
-That only its owner changes a game is checked on every save, as is the limit of 200 games for an account.
+The proofs cover calls that return, so they don't rule out a panic, and those about saved games trust the store. The limit of 200 games for an account isn't proved, but is checked on every save.
