@@ -1,11 +1,11 @@
 // What a player is told of one game. The routes send just what these return, and secrecy.stet
 // proves that none of it gives a hint, so put any new reply here and add it there.
 import ./air_view { AirView }
+import ./factory
 import ./game { Game, Move }
 import ./game_view { GameView }
 import ./refusal
 import ./review { Review }
-import ./factory
 
 pub fn air(game: Game) -> AirView {
   AirView(game.controls, game.today() else factory.days_in_month)

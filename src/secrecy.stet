@@ -2,11 +2,11 @@
 // games that were played alike, whatever their seeds and their exposures, and compares the replies.
 // Nothing calls this code.
 import error
+import ./conditions { Seed }
 import ./game { Game, Move }
 import ./game_view { GameSummary, GameView }
 import ./replies
 import ./review { Review }
-import ./conditions { Seed }
 
 type Outcome<T> = replied(T) | refused(error.Error)
 
