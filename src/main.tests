@@ -355,6 +355,16 @@ test "the server picks a new seed for each game, and the review gives the one it
   })
 }
 
+// One day's samples are enough to tell seeds apart, and a core tries a billion in a minute.
+test "a secret seed isn't among those that a player could try in an evening" with scenarios {
+  with_server(() => {
+    ann = sign_up("ann")
+    reviews =
+      List.filled_by(3, _ => idle_review(ann, "/games/" + ann.post("/games", `{}`).text_at("id")))
+    expect reviews.any(review => review.int_at("seed") > 1_000_000_000_000)
+  })
+}
+
 // This finds each route by itself, and compares headers too. The player is the outsider here, and
 // it takes someone who can tell the worlds apart, so her teacher props a different door in each.
 test "no route tells a player her seed, or a sample that's at the lab" with scenarios {
