@@ -12,6 +12,17 @@ test "any machine may be the dustiest" {
   expect dustiest.size == Machine.all.size
 }
 
+fn month_of(seed: Seed) -> List<Conditions> {
+  List.filled_by(factory.days_in_month, at => Conditions(seed, at + 1))
+}
+
+// If only part of a seed were used, a player would have only that part to search.
+test "each of a seed's fifteen digits changes the month, and so does each bit" (seed: Seed) {
+  step = each(List.filled_by(15, at => 10.pow(at)) + List.filled_by(49, at => 2.pow(at)))
+  other = Seed.of(seed + step) else Seed.of(seed - step)
+  expect other is some(changed) and month_of(changed) != month_of(seed)
+}
+
 expect Conditions(1, 1).workload != Conditions(1, 2).workload
 
 // figures/shifts.py starts from these. Old games' reviews also need a seed to keep its meaning.

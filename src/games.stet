@@ -31,6 +31,14 @@ pub fn add_routes(edit router: http.Router<Text>) {
 data NewGame is Json { seed: Seed? }
 
 fn create(caller: SignedIn<Text>, request: Request, new: NewGame) -> Response {
+  // A few samples are enough to recognize a seed, and a seed tells everything. So unless the player
+  // gave it, it's drawn from far more seeds than they could try.
+  claim before Game.new(seed) {
+    if new.seed is some(given) { seed == given } else {
+      any Random.below(choices) returned drawn { drawn == seed and choices >= 1_000_000_000_000_000 }
+    }
+  }
+
   database.write(request, caller, (state, tx) => {
     id = tx.new_id()
     started = Game(new.seed else Random.below(max_seed + 1))

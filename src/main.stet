@@ -12,6 +12,7 @@ import server/private_rows
 import server/saved_state
 import ./access
 import ./accounts
+import ./game
 import ./games
 import ./handbook
 import ./secrecy
@@ -23,6 +24,9 @@ import ./state { database }
 // - It doesn't follow a game's contents once that's been read. Nor does it hide keys, counts or
 //   what's in an index, and `==` can confirm an exact guess.
 claim never uses private_rows.read_as except [access.viewer_for, access.writer_for]
+
+// Every game is started by the route whose claim says where its seed comes from.
+claim never uses game.Game.new except [games.create]
 
 fn add_routes(edit router: http.Router<Text>) {
   accounts.add_routes(edit router)
