@@ -22,7 +22,7 @@ SPEC.md is a short brief. These are the readings that the program takes, until t
 - A shift's request names its day, and gets 409 if that isn't today. No move is accepted after day 20.
 - Every shift is eight hours, break included, and starts with clean air. Dust doesn't settle, and none comes back in from outdoors.
 - The rota and the wind are the same in every game. The seed picks how dusty each machine is, how close each worker stands, and each day's workload, which is within 25% of usual.
-- A seed is 0 to 999,999,999. One that the server picked is shown only in the review. Nothing stops a player who was given a seed from rehearsing it in another game, or one who has the source from searching for the seed that fits their samples.
+- A seed is a whole number from 0, of up to fifteen digits. One that the server picked is drawn from all of those, so that a player can't try them all against their samples, and is shown only in the review. Nothing stops a player who was given a seed from rehearsing it in another game.
 - If workers tie for worst, the review names the first in the handbook.
 - Once the month is over, the air view shows day 20.
 - Deleting an account deletes its games.

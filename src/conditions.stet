@@ -5,7 +5,9 @@ import ./rota { Worker }
 
 // Picks a factory's conditions. Games with the same seed play alike.
 pub type Seed = Int where 0 <= it <= max_seed
-pub const max_seed = 999_999_999
+
+// As many digits as every reader of JSON keeps exactly, since a review's seed can be played again.
+pub const max_seed = 999_999_999_999_999
 
 // Each seed deals out the same percentages of the usual figures in its own order, so that every
 // factory has a bad machine and a bad habit to find.

@@ -34,8 +34,12 @@ fn create(caller: SignedIn<Text>, request: Request, new: NewGame) -> Response {
   // A few samples are enough to recognize a seed, and a seed tells everything. So unless the player
   // gave it, it's drawn from far more seeds than they could try.
   claim before Game.new(seed) {
-    if new.seed is some(given) { seed == given } else {
-      any Random.below(choices) returned drawn { drawn == seed and choices >= 1_000_000_000_000_000 }
+    if new.seed is some(given) {
+      seed == given
+    } else {
+      any Random.below(choices) returned drawn {
+        drawn == seed and choices >= 1_000_000_000_000_000
+      }
     }
   }
 

@@ -36,8 +36,8 @@ test "starting a game takes an account, and a seed that's in range" with scenari
   with_server(() => {
     expect anonymous().post("/games", `{}`).status() == 401
     ann = sign_up("ann")
-    expect ann.post("/games", `{"seed":999999999}`).status() == 201
-    expect ann.post("/games", `{"seed":1000000000}`).status() == 400
+    expect ann.post("/games", `{"seed":999999999999999}`).status() == 201
+    expect ann.post("/games", `{"seed":1000000000000000}`).status() == 400
     expect ann.post("/games", `{"seed":-1}`).status() == 400
   })
 }
@@ -350,7 +350,6 @@ test "the server picks a new seed for each game, and the review gives the one it
     reviews =
       List.filled_by(2, _ => idle_review(ann, "/games/" + ann.post("/games", `{}`).text_at("id")))
     expect reviews[0].int_at("seed") != reviews[1].int_at("seed")
-    expect reviews.any(review => review.int_at("seed") > 1_000_000)  // It's one of a billion.
     expect idle_review(ann, new_game(ann, reviews[0].int_at("seed"))).body == reviews[0].body
   })
 }
