@@ -45,7 +45,7 @@ api $game/review | jq '.score, .workers[0]'
 |-|-|
 | `GET /factory` | The handbook: rooms, doors, machines, prices, each worker's rota and each day's wind. It needs no account |
 | `POST /join`, `POST /login`, `POST /logout`, `DELETE /me` | Accounts |
-| `POST /games` | Starts a game. Give a class the same `seed`, or send `{}` for a secret one |
+| `POST /games` | Starts a game. Give a class the same `seed`, or send `{}` for a secret one. Whoever knows a seed can rehearse it |
 | `GET /games`, `GET /games/:id`, `DELETE /games/:id` | Your games. A sample's `mg_m3` is null while it's at the lab |
 | `POST /games/:id/hoods` | Buys an `arm` or a `booth` for a machine |
 | `PUT /games/:id/fans` | Sets both fans, `low` or `high`, in a window or between two rooms that share a door |
@@ -63,11 +63,12 @@ The score is 100 / (1 + (w / 3)²), rounded down, where w is the worst-exposed w
 | Proved | Only tested |
 |-|-|
 | As much air leaves each room as enters it. A room's vents make up any difference | That this difference is what the pressures drive through the vents, to within rounding, and what fans, hoods, doors and wind do |
-| At every 15-second step of a shift, the rooms and outdoors hold just the dust that has been released. Each stream of air carries its share, and a room's level for an hour is the average of those steps, rounded down. Dust never reaches a room unless air flows there from its source's room | That these steps come within 2% of the textbook equation for mixed rooms |
+| At every 15-second step of a shift, the rooms and outdoors hold just the dust that has been released. Each stream of air carries its share, and a room's level for an hour is the average of those steps, rounded down. Dust never reaches a room unless air flows there from its source's room | That with a steady source, a room's average for the shift is within 2% of the textbook equation for mixed rooms. A single hour can be further off |
 | A machine gives off dust while someone works at it, less what its own hood catches. Each worker takes in just the dust that's where they are, hour by hour on their own rota, and their own share of the dust at their machine | Looking up the day's wind, weekday and workload, each machine's dustiness and each worker's closeness. Ten whole shifts are within 0.5% plus 0.01 mg/m³ of figures that figures/shifts.py works out without the program |
 | A game's view lists every sample. Its result is its wearer's exposure for that shift, and is withheld until the next day's shift is over, or the month is | Writing that as JSON |
-| Until the twentieth shift is over, two games that were played alike differ only in the results that are back, whatever their seeds. That covers a game's view, its line in the list, the air view, the review's refusal, and each move's reply or refusal | That the routes send just those replies, and that a seed which the server picks is a new one. Nothing checks how long a reply takes |
-| The score is that of the worker with the highest average, and more dust for them never raises it. It's 50 or more just when nobody's average, rounded down to a µg/m³, is over 3 mg/m³ | The score's formula, and that sampling beats guessing |
+| Until the twentieth shift is over, two games that were played alike differ only in the results that are back, whatever their seeds. That covers a game's view, its line in the list, the air view, the review's refusal, and each move's reply or refusal | That the routes send just those replies. Nothing checks how long a reply takes |
+| A game has the seed that it was given, or else one that's drawn at random from 10¹⁵ | That every digit of a seed changes the month. Nothing rules out a faster way to find a seed than trying them all |
+| The score is that of the worker with the highest average, and more dust for them never raises it. It's 50 or more just when nobody's average, rounded down to a µg/m³, is over 3 mg/m³ | The score's formula, and that choosing two booths by sampling beats one fixed guess at them. Other plans can pass without a sample (see NOTES.md) |
 | The review has that score, the worst-exposed worker, and everyone's exposure on each day. Each worker's sources add up to their average | Which machine and route each share is credited to, the order of the lists, and the review's other figures |
 | A move is accepted just when the month isn't over and it's allowed: a hood that's affordable and no worse than the last, up to two fans in openings of their own, any doors, or today's shift with up to three different wearers. It changes only what it names, and a refused move changes nothing. The hoods never cost more than 3,000 | Which refusal is given, that moves which arrive together take turns, and that an accepted one outlasts a crash, a power cut or a full disk |
 | No route changes a saved game's seed, or a day that was worked in it. Its owner can still delete the game | That a route makes the move that was asked for, and saves it |

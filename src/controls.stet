@@ -7,7 +7,8 @@ import ./refusal { Refusal }
 pub const budget = 3_000
 pub const max_fans = 2
 
-// A hood blows outdoors. `flow` is in m³ an hour and `capture` is in percent, both at their best.
+// A hood blows outdoors. `flow` is its m³ an hour with no pressure across it, and `capture` is the
+// most that it catches, in percent.
 pub table Hood | price: Int | flow: Int | capture: Int {
   arm          | 600        | 400       | 60
   booth        | 1_500      | 900       | 95
