@@ -1,13 +1,7 @@
 # Notes
 
 ## Open questions
-SPEC.md is a short brief. These are the readings that the program takes, until the owner says otherwise.
-- **How long is a month, and what are "two days"?** Twenty working days, with one shift on each. The lab counts working days too, so Friday's sample is back on Tuesday morning. The exception is day 20's samples, which come back with the review, as soon as that shift is over.
-- **Who is "the worst-exposed worker"?** The one with the highest average over all twenty shifts. So the days before a hood was bought count, and one bad day weighs a twentieth. The review lists each worker's days over the limit, but those aren't scored apart.
-- **Is a sampler ever wrong?** No. The doubt in the game comes from who wasn't sampled, and from days that differ.
-- **Should a trainee be able to pass without sampling?** They can. This plan passes about 7 games in 10, and averages 57: on day 1, put arms on every machine but the trimmer, blow both fans on high from outdoors into the mill and assembly, and prop every door but the mill's three. Sampling and then buying booths averages nearly 80. A higher pass mark or dearer arms would change that.
-- **Will a class's scores be compared or graded?** The program takes it that they won't. A trainee who's given a seed can run a spare game with it to the review in under a second, and then play knowing everything. Preventing that would take a class game whose seed only the teacher sees.
-- **Who may join?** Anyone who can reach the server, at up to 600 accounts an hour from one address. A full account takes about 3 MB of memory, and nothing limits their number, so a stranger can fill a public server until nobody can join or log in. With a memory limit of 96 MB, that takes 20 accounts and a minute. The alternatives are invitations, or a limit on accounts.
+None.
 
 ## Rules that must always hold
 1. As much air leaves each room as enters it.
@@ -17,8 +11,17 @@ SPEC.md is a short brief. These are the readings that the program takes, until t
 5. My score follows the worst-exposed worker. Cleaner air for the others can't make up for them.
 6. I can't spend more than the budget, use more samplers or fans than there are, or work a day again.
 7. Nobody else can see or change my games, and a move that was accepted isn't lost.
+8. I never pass a new game with a score under 70, or with anyone over the limit on a day of the last week. Otherwise I always pass.
+9. A game is judged on the terms that it began with.
+10. While there's a join code, nobody gets an account without it.
 
 ## Other rules
+- A month is twenty working days, with one shift on each. The lab counts working days too, so Friday's sample is back on Tuesday morning. The exception is day 20's samples, which come back with the review, as soon as that shift is over.
+- The score follows the worker with the highest average over all twenty shifts. So the days before a hood was bought count, and one bad day weighs a twentieth.
+- The last week is days 16 to 20. Everyone's shifts count in it, whether or not they wore a sampler, and exactly 3.000 mg/m³ isn't over the limit. Days 1 to 15 count only through the score.
+- A game that was begun while the pass mark was 50, finished or not, passes with 50 or more, whatever its last week was like. Its review gives that mark, and still lists who was over the limit. The handbook gives the terms for a new game.
+- Samplers are exact. The doubt in the game comes from who wasn't sampled, and from days that differ.
+- A game with a given seed is for practice, and its score isn't for grading, so it may be rehearsed.
 - Fans, doors and hoods stay as they're set from one shift to the next. Samplers are chosen for each shift, and cost nothing.
 - A hood works from the next shift, and can't be moved or sold. Going from an arm to a booth costs the difference, and ordering the hood that's already there is free.
 - The handbook gives a fan's or a hood's flow with no pressure across it. It moves less against pressure, and more with it.
@@ -30,3 +33,6 @@ SPEC.md is a short brief. These are the readings that the program takes, until t
 - If workers tie for worst, the review names the first in the handbook.
 - Once the month is over, the air view shows day 20.
 - Deleting an account deletes its games.
+- A join code has to match exactly, capitals included. A missing or wrong one gets the same 403, whether or not the name is taken. Without `JOIN_CODE`, anyone may join, and any `code` is ignored.
+- Only joining needs the code, so accounts go on working when it's set, changed or removed. It appears in no reply and no log.
+- The server doesn't start if `JOIN_CODE` is empty, or has fewer than 12 characters.
