@@ -13,6 +13,7 @@ pub fn add_routes(edit router: http.Router<Text>) { router.read("GET /factory", 
 
 data Handbook {
   exposure_limit_mg_m3: Milligrams,
+  last_week_from_day: Int,
   budget: Int,
   samplers: Int,
   lab_days: Int,
@@ -47,6 +48,7 @@ fn describe(_: Anyone) -> Handbook {
 
   Handbook {
     exposure_limit_mg_m3: Milligrams.units(score.exposure_limit),
+    last_week_from_day: score.last_week_from_day,
     budget: controls.budget,
     samplers: game.max_samplers,
     lab_days: game.lab_days,

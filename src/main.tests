@@ -53,6 +53,7 @@ test "anyone can read the handbook" with scenarios {
     expect ["budget", "samplers", "lab_days", "fans"].map(name => handbook.int_at(name))
       == [3_000, 3, 2, 2]
     expect handbook.json_at("exposure_limit_mg_m3") == "3.000"
+    expect handbook.int_at("last_week_from_day") == 16
     expect handbook.json_at("hoods.0")
       == `{"hood":"arm","price":600,"flow_m3_h":400,"best_capture_percent":60}`
     expect handbook.json_at("machines.0")

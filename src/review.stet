@@ -6,11 +6,12 @@ import ./exposure { Milligrams, Route }
 import ./factory { Machine, Space }
 import ./game { Month, Shift }
 import ./rota { Worker }
-import ./score { Score, month_average }
+import ./score { Score, month_average, was_over_in_last_week }
 
 pub data Review {
   score: Int,
   passed: Bool,
+  over_limit_in_last_week: List<Worker>,
   worst_worker: Worker,
   worst_mg_m3: Milligrams,
   worst_if_nothing_done_mg_m3: Milligrams,
@@ -39,6 +40,8 @@ pub data Source { machine: Machine, made_in: Space, route: Route, mg_m3: Milligr
 pub fn Review.new(month: Month) -> Review {
   claim result.score == Score(month.shifts).points
   claim result.passed == every worker: Worker { month_average(month.shifts, worker) <= 3_000 }
+  claim result.over_limit_in_last_week
+    == Worker.all.filter(worker => was_over_in_last_week(month.shifts, worker))
   claim result.worst_mg_m3.units == month_average(month.shifts, result.worst_worker)
   claim every worker: Worker {
     month_average(month.shifts, worker) <= result.worst_mg_m3.units
@@ -57,6 +60,7 @@ pub fn Review.new(month: Month) -> Review {
   Review {
     score: scored.points,
     passed: scored.points >= score.pass_mark,
+    over_limit_in_last_week: score.over_limit_in_last_week(month.shifts),
     worst_worker: scored.worst,
     worst_mg_m3: highest_average(scored),
     worst_if_nothing_done_mg_m3: highest_average(Score(untouched_month(month.seed))),

@@ -27,6 +27,8 @@ test "the review agrees with itself, and with the lab" (seed: Seed, plan: Plan) 
     expect reviewed.sources.sum(source => source.mg_m3) == reviewed.average_mg_m3
     expect reviewed.sources.all(source => source.made_in == source.machine.room)
     expect reviewed.days_over_limit == reviewed.daily_mg_m3.count(level => level > 3)
+    expect review.over_limit_in_last_week.has(reviewed.worker)
+      == reviewed.daily_mg_m3.last_items(5).any(level => level > 3)
 
     samples = played.samples().filter(sample => sample.worker == reviewed.worker)
     expect reviewed.days_sampled == samples.size

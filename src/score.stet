@@ -8,6 +8,8 @@ pub const exposure_limit = 3_000
 
 pub const pass_mark = 50
 
+pub const last_week_from_day = 16
+
 // It's 100 for clean air, 80 at half the limit, 50 at the limit and 20 at twice the limit.
 fn points_for(level: Size) -> Int {
   claim 0 <= result <= 100
@@ -57,4 +59,23 @@ fn average_of(shifts: [Shift], worker: Worker) -> Size {
   claim result == month_average(shifts, worker)
 
   shifts.sum(shift => shift.exposures[Int(worker)].level()) / days_in_month
+}
+
+// Whether a worker breathed more than 3 mg/m³ on any of days 16 to 20, with a sampler or without.
+pub spec fn was_over_in_last_week(shifts: [Shift], worker: Worker) -> Bool {
+  any at, shift in shifts {
+    16 <= at + 1 <= 20 and shift.exposures[Int(worker)].intakes.sum(it => it.level) > 3_000
+  }
+}
+
+// In the handbook's order.
+pub fn over_limit_in_last_week(shifts: [Shift]) -> List<Worker> {
+  require shifts.size == days_in_month
+
+  claim result == Worker.all.filter(worker => was_over_in_last_week(shifts, worker))
+
+  last_week = shifts[last_week_from_day - 1..]
+  Worker.all.filter(worker => {
+    last_week.any(shift => shift.exposures[Int(worker)].level() > exposure_limit)
+  })
 }

@@ -28,3 +28,19 @@ test "one bad day counts for a twentieth" {
   month = List.filled(19, shift_of([0; 8])) + [shift_of([0, 0, 60_000, 0, 0, 0, 0, 0])]
   expect Score(month).averages[2] == 3_000
 }
+
+test "the last week is days 16 to 20, and exactly the limit isn't over it" {
+  day = each(1..=20)
+  var month = List.filled(20, shift_of([3_000; 8]))
+  expect over_limit_in_last_week(month).is_empty()
+
+  month[day - 1] = shift_of([0, 0, 3_001, 0, 0, 0, 0, 0])
+  expect over_limit_in_last_week(month) == if day >= 16 { [:cleo] } else { [] }
+}
+
+test "those who were over the limit are listed once each, in the handbook's order" {
+  var month = List.filled(20, shift_of([0; 8]))
+  month[15] = shift_of([0, 0, 0, 0, 0, 0, 0, 9_000])
+  month[19] = shift_of([4_000, 0, 0, 0, 0, 0, 0, 9_000])
+  expect over_limit_in_last_week(month) == [:ada, :hana]
+}
