@@ -43,7 +43,7 @@ api $game/review | jq '.score, .workers[0]'
 
 | Route | What it does |
 |-|-|
-| `GET /factory` | The handbook: rooms, doors, machines, prices, each worker's rota and each day's wind. It needs no account |
+| `GET /factory` | The handbook: rooms, doors, machines, prices, each worker's rota, each day's wind and the terms for passing. It needs no account |
 | `POST /join`, `POST /login`, `POST /logout`, `DELETE /me` | Accounts |
 | `POST /games` | Starts a game. Give a class the same `seed`, or send `{}` for a secret one. Whoever knows a seed can rehearse it |
 | `GET /games`, `GET /games/:id`, `DELETE /games/:id` | Your games. A sample's `mg_m3` is null while it's at the lab |
@@ -52,11 +52,15 @@ api $game/review | jq '.score, .workers[0]'
 | `PUT /games/:id/doors` | Props these doors, and shuts the rest |
 | `GET /games/:id/air` | Today's airflow, and how well each hood is working. Looking is free |
 | `POST /games/:id/shifts` | Works today's shift, with samplers on up to three people |
-| `GET /games/:id/review` | After day 20: the score, and everyone's exposure by day, machine and route |
+| `GET /games/:id/review` | After day 20: the score, whether you passed, who was over the limit in the last week, and everyone's exposure by day, machine and route |
 
 A hood in a shut room is starved of air, and a strong draught spoils an arm. A fan that clears one room may be filling another. People's weeks are uneven, so read the rota before you trust one sample.
 
-The score is 100 / (1 + (w / 3)²), rounded down, where w is the worst-exposed worker's average for the month in mg/m³. It takes 50 to pass, and good play gets about 80. The factory and its figures are invented, so don't use them to assess a real workplace.
+The score is 100 / (1 + (w / 3)²), rounded down, where w is the worst-exposed worker's average for the month in mg/m³. Good play gets about 80.
+
+To pass, you need a score of 70 or more, and nobody may be over 3 mg/m³ on any of days 16 to 20, whether or not they wore a sampler. A game that was begun while the pass mark was 50 still passes with 50 or more, whatever its last week was like. The review's `pass_mark` says which applied.
+
+The factory and its figures are invented, so don't use them to assess a real workplace.
 
 ## What's proved, and what's only tested
 

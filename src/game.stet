@@ -7,6 +7,7 @@ import ./exposure { Exposures }
 import ./factory { Day, Door, Machine, days_in_month }
 import ./refusal { Refusal }
 import ./rota { Worker }
+import ./terms { Terms }
 
 pub const max_samplers = 3
 pub const lab_days = 2
@@ -14,10 +15,15 @@ pub const lab_days = 2
 // The exposures are saved, so that a later change to the model can't alter a day that was worked.
 pub data Shift { sampled: List<Worker>, exposures: Exposures }
 
-pub type Game { seed: Seed, pub readonly controls: Controls, shifts: List<Shift> }
+pub type Game {
+  seed: Seed,
+  pub readonly controls: Controls,
+  shifts: List<Shift>,
+  terms: Terms = :score_alone,  // The default is for games that were saved before they had terms.
+}
   claim @shifts.size <= days_in_month
   claim every shift in @shifts { shift.sampled.size <= max_samplers }
-  claim every method { @seed == old @seed }
+  claim every method { @seed == old @seed and @terms == old @terms }
   // A day that has been worked never changes.
   claim every method {
     @shifts.size >= (old @shifts).size and @shifts[..(old @shifts).size] == old @shifts
@@ -28,8 +34,9 @@ pub Game is Equal
 
 pub fn Game.new(seed: Seed) -> Game {
   claim result.seed == seed and result.shifts.is_empty() and result.controls == Controls()
+  claim result.terms is :score_and_last_week
 
-  Game { seed, controls: Controls(), shifts: [] }
+  Game { seed, controls: Controls(), shifts: [], terms: terms.for_new_games }
 }
 
 // The day whose shift is next, or none once the month is over.
@@ -39,10 +46,13 @@ pub fn Game.today(self) -> Day? {
   Day.of(@shifts.size + 1)
 }
 
-// Whether this has an earlier game's seed, and every day that had been worked in it.
+// Whether this has an earlier game's seed and terms, and every day that had been worked in it.
 pub fn Game.goes_on_from(self, earlier: Game) -> Bool {
   worked = earlier.shifts.size
-  @seed == earlier.seed and @shifts.size >= worked and @shifts[..worked] == earlier.shifts
+  @seed == earlier.seed
+    and @terms == earlier.terms
+    and @shifts.size >= worked
+    and @shifts[..worked] == earlier.shifts
 }
 
 pub type Move =
@@ -180,14 +190,16 @@ spec fn are_reported(samples: [Sample], reported: [Report]) -> Bool {
   }
 }
 
-pub data Month { seed: Seed, shifts: List<Shift> }
+pub data Month { seed: Seed, terms: Terms, shifts: List<Shift> }
 
 // All that was hidden, or none while there are still shifts to work.
 pub fn Game.reveal(self) -> Month? {
   claim (result is not none) == (@shifts.size == 20)
-  claim if result is some(month) { month.seed == @seed and month.shifts == @shifts }
+  claim if result is some(month) {
+    month.seed == @seed and month.terms == @terms and month.shifts == @shifts
+  }
 
-  if @today() is none { Month { seed: @seed, shifts: @shifts } } else { none }
+  if @today() is none { Month { seed: @seed, terms: @terms, shifts: @shifts } } else { none }
 }
 
 // Whether two games have the same controls, and had samplers on the same people each day.

@@ -35,3 +35,11 @@ test "a shift needs today's date, and up to three different workers" {
   expect game.play(:work_shift(2, [:ada, :ada])) fails :sampled_twice
   expect game.today() == 2
 }
+
+test "a game that began on the old terms keeps them, and can't be swapped for one on the new" {
+  begun = Game { ..Game(1), terms: :score_alone }
+  var game = copy begun
+  work_through(edit game, 20)
+  expect game.reveal()?.terms == Terms.score_alone and game.goes_on_from(begun)
+  expect not Game(1).goes_on_from(begun) and not begun.goes_on_from(Game(1))
+}

@@ -8,11 +8,13 @@ import ./factory { Door, Machine, Side, Space }
 import ./game
 import ./rota { Task, Weekday, Worker }
 import ./score
+import ./terms
 
 pub fn add_routes(edit router: http.Router<Text>) { router.read("GET /factory", describe) }
 
 data Handbook {
   exposure_limit_mg_m3: Milligrams,
+  pass_mark: Int,
   last_week_from_day: Int,
   budget: Int,
   samplers: Int,
@@ -48,6 +50,7 @@ fn describe(_: Anyone) -> Handbook {
 
   Handbook {
     exposure_limit_mg_m3: Milligrams.units(score.exposure_limit),
+    pass_mark: terms.for_new_games.pass_mark,
     last_week_from_day: score.last_week_from_day,
     budget: controls.budget,
     samplers: game.max_samplers,

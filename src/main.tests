@@ -6,9 +6,9 @@ import server/request_search
 import server/scenarios { Reply, TestClient, anonymous, as_user, kill, start, wait }
 import server/two_worlds
 import ./conditions { Conditions }
-import ./controls { Controls }
+import ./controls { Controls, Fan }
 import ./exposure
-import ./factory { Machine }
+import ./factory { Door, Machine, Space }
 import ./rota { Worker }
 
 fn with_server(scenario: fn()) { scenarios.run(main, scenario) }
@@ -53,7 +53,7 @@ test "anyone can read the handbook" with scenarios {
     expect ["budget", "samplers", "lab_days", "fans"].map(name => handbook.int_at(name))
       == [3_000, 3, 2, 2]
     expect handbook.json_at("exposure_limit_mg_m3") == "3.000"
-    expect handbook.int_at("last_week_from_day") == 16
+    expect handbook.int_at("pass_mark") == 70 and handbook.int_at("last_week_from_day") == 16
     expect handbook.json_at("hoods.0")
       == `{"hood":"arm","price":600,"flow_m3_h":400,"best_capture_percent":60}`
     expect handbook.json_at("machines.0")
@@ -342,6 +342,94 @@ test "the review is sent with the figures that were worked out apart from the co
 
 fn micrograms(reply: Reply, path: Str) -> Int {
   json.decode<exposure.Milligrams>(reply.json_at(path)).units
+}
+
+fn prop(player: TestClient, path: Str, doors: [Door]) {
+  propped = json.object().put("propped", doors.map(door => door.name)).finish()
+  expect player.put("{path}/doors", propped).status() == 200
+}
+
+// Sets a fan on high from outdoors into each room, and no others.
+fn blow_into(player: TestClient, path: Str, rooms: [Space]) {
+  fans = rooms.map(room => Fan { from: :outdoors, to: room, speed: :high })
+  expect player.put("{path}/fans", json.object().put("fans", fans).finish()).status() == 200
+}
+
+// A review's score, its pass mark, who was over the limit in the last week, and whether it passed.
+fn verdict(review: Reply) -> Text {
+  ["score", "pass_mark", "over_limit_in_last_week", "passed"]
+    .map(name => review.json_at(name))
+    .join(" ")
+}
+
+// Plays a month with five arms bought on day 1, and no samples.
+fn arms_review(player: TestClient, seed: Int) -> Reply {
+  path = new_game(player, seed)
+  for machine in Machine.all {
+    if machine is not :trimmer { _ = buy(player, path, machine.name, "arm") }
+  }
+
+  blow_into(player, path, [:mill, :assembly])
+  prop(player, path, Door.all.filter(door => door.from != :mill and door.to != :mill))
+  idle_review(player, path)
+}
+
+test "it takes 70 to pass" with scenarios {
+  with_server(() => {
+    ann = sign_up("ann")
+    (short, enough) = (arms_review(ann, seed: 0), arms_review(ann, seed: 54))
+    expect verdict(short) == "69 70 [] false" and short.json_at("worst_mg_m3") == "1.998"
+    expect verdict(enough) == "70 70 [] true" and enough.json_at("worst_mg_m3") == "1.955"
+  })
+}
+
+test "a good score fails if anyone was over the limit in the last week, sampled or not"
+    with scenarios {
+  with_server(() => {
+    ann = sign_up("ann")
+    review = arms_review(ann, seed: 94)
+    expect verdict(review) == `72 70 ["fay"] false`
+    expect micrograms_on(review, "fay", 17) == 3_671 and micrograms_on(review, "fay", 19) == 3_278
+    expect verdict(arms_review(ann, seed: 84)) == `73 70 ["fay","gus"] false`
+  })
+}
+
+fn micrograms_on(review: Reply, worker: Str, day: Int) -> Int {
+  at = List.filled_by(8, at => review.text_at("workers.{at}.worker")).find(worker)
+  micrograms(review, "workers.{at else panic("everyone is reviewed")}.daily_mg_m3.{day - 1}")
+}
+
+// Plays seed 7 with two booths from day 4. Every door is propped and both fans are on, except on
+// one day.
+fn booths_review(player: TestClient, shut_day: Int) -> Reply {
+  path = new_game(player, seed: 7)
+  for day in 1..=20 {
+    if day == 1 or day == shut_day + 1 {
+      prop(player, path, Door.all)
+      blow_into(player, path, [:mill, :sanding])
+    } else if day == shut_day {
+      prop(player, path, [])
+      blow_into(player, path, [])
+    }
+
+    if day == 4 {
+      for machine in ["rip_saw", "trimmer"] { _ = buy(player, path, machine, "booth") }
+    }
+
+    _ = work(player, path, day)
+  }
+
+  player.get("{path}/review")
+}
+
+test "one bad day fails a month only if it's in the last week" with scenarios {
+  with_server(() => {
+    ann = sign_up("ann")
+    (early, late) = (booths_review(ann, shut_day: 15), booths_review(ann, shut_day: 16))
+    expect verdict(early) == "82 70 [] true" and micrograms_on(early, "cleo", 15) == 4_193
+    expect verdict(late) == `82 70 ["cleo"] false` and micrograms_on(late, "cleo", 16) == 4_244
+    expect verdict(booths_review(ann, shut_day: 20)) == `83 70 ["cleo","dev"] false`
+  })
 }
 
 test "the server picks a new seed for each game, and the review gives the one it played"

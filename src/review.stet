@@ -11,6 +11,7 @@ import ./score { Score, month_average, was_over_in_last_week }
 pub data Review {
   score: Int,
   passed: Bool,
+  pass_mark: Int,
   over_limit_in_last_week: List<Worker>,
   worst_worker: Worker,
   worst_mg_m3: Milligrams,
@@ -39,7 +40,21 @@ pub data Source { machine: Machine, made_in: Space, route: Route, mg_m3: Milligr
 
 pub fn Review.new(month: Month) -> Review {
   claim result.score == Score(month.shifts).points
-  claim result.passed == every worker: Worker { month_average(month.shifts, worker) <= 3_000 }
+  claim match month.terms {
+    :score_alone => result.pass_mark == 50
+      and result.passed == (result.score >= 50)
+      and result.passed == every worker: Worker { month_average(month.shifts, worker) <= 3_000 }
+    :score_and_last_week => result.pass_mark == 70
+      and result.passed
+        == (result.score >= 70
+          and every worker: Worker { not was_over_in_last_week(month.shifts, worker) })
+  }
+
+  // On any terms, nobody passes who left a worker over the limit for the month as a whole.
+  claim if result.passed {
+    every worker: Worker { month_average(month.shifts, worker) <= 3_000 }
+  }
+
   claim result.over_limit_in_last_week
     == Worker.all.filter(worker => was_over_in_last_week(month.shifts, worker))
   claim result.worst_mg_m3.units == month_average(month.shifts, result.worst_worker)
@@ -55,12 +70,14 @@ pub fn Review.new(month: Month) -> Review {
   }
 
   scored = Score(month.shifts)
+  over_limit_in_last_week = score.over_limit_in_last_week(month.shifts)
   hidden = Conditions(month.seed, 1)
   workers = Worker.all.map(worker => review_worker(worker, month.shifts, scored, hidden))
   Review {
     score: scored.points,
-    passed: scored.points >= score.pass_mark,
-    over_limit_in_last_week: score.over_limit_in_last_week(month.shifts),
+    passed: month.terms.are_met(scored.points, over_limit_in_last_week),
+    pass_mark: month.terms.pass_mark,
+    over_limit_in_last_week,
     worst_worker: scored.worst,
     worst_mg_m3: highest_average(scored),
     worst_if_nothing_done_mg_m3: highest_average(Score(untouched_month(month.seed))),

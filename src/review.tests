@@ -1,5 +1,6 @@
 import ./game { Game }
 import ./plans { Plan }
+import ./terms { Terms }
 
 // Plays a month with one plan, and a sampler on everyone in turn.
 fn finished_game(seed: Seed, plan: Plan) -> Game {
@@ -20,7 +21,8 @@ test "the review agrees with itself, and with the lab" (seed: Seed, plan: Plan) 
   review = review_of(played)
   expect review.workers.size == 8 and review.workers[0].worker == review.worst_worker
   expect review.workers[0].average_mg_m3 == review.worst_mg_m3
-  expect review.passed == (review.worst_mg_m3 <= 3)
+  expect (review.score >= 50) == (review.worst_mg_m3 <= 3)
+  expect review.passed == (review.score >= 70 and review.over_limit_in_last_week.is_empty())
   for reviewed in review.workers {
     expect reviewed.average_mg_m3 <= review.worst_mg_m3
     expect reviewed.daily_mg_m3.sum(level => level).div(20, :down) == reviewed.average_mg_m3
@@ -62,7 +64,7 @@ test "the review's figures, for a month that's made up by hand" {
   // Ada is at the limit every day. Ben has a single day just over it, and Hana breathes nothing.
   var shifts = List.filled(20, shift_of([3_000, 1_000, 2_000, 500, 400, 300, 200, 0]))
   shifts[4] = shift_of([3_000, 3_001, 2_000, 500, 400, 300, 200, 0])
-  review = Review(Month { seed: 7, shifts })
+  review = Review(Month { seed: 7, terms: :score_alone, shifts })
 
   expect review.score == 50 and review.passed and review.worst_mg_m3 == 3
   expect review.factory_average_mg_m3 == 0.937  // 7.5 over eight workers, rounded down
@@ -90,6 +92,22 @@ test "the review's figures, for a month that's made up by hand" {
     ]
 
   expect review.workers[2].daily_mg_m3[4] == 3.001 and review.workers[7].sources.is_empty()
+}
+
+test "each pass mark is exact, and only the new terms count a bad last day" {
+  // Ada's level is steady, and Ben breathes nothing until day 20.
+  (terms, adas, bens, score, passed) = each(
+    (Terms.score_and_last_week, 1_963, 3_000, 70, true),
+    (Terms.score_and_last_week, 1_964, 0, 69, false),
+    (Terms.score_and_last_week, 0, 3_001, 99, false),
+    (Terms.score_alone, 3_000, 60_000, 50, true),
+    (Terms.score_alone, 3_001, 0, 49, false),
+  )
+
+  var shifts = List.filled(20, shift_of([adas, 0, 0, 0, 0, 0, 0, 0]))
+  shifts[19] = shift_of([adas, bens, 0, 0, 0, 0, 0, 0])
+  review = Review(Month { seed: 7, terms, shifts })
+  expect review.score == score and review.passed == passed
 }
 
 fn shift_of(levels: [Size; 8]) -> Shift {

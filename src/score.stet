@@ -6,14 +6,12 @@ import ./rota { Worker }
 // In µg/m³.
 pub const exposure_limit = 3_000
 
-pub const pass_mark = 50
-
 pub const last_week_from_day = 16
 
 // It's 100 for clean air, 80 at half the limit, 50 at the limit and 20 at twice the limit.
 fn points_for(level: Size) -> Int {
   claim 0 <= result <= 100
-  claim (result >= pass_mark) == (level <= exposure_limit)
+  claim (result >= 50) == (level <= exposure_limit)
 
   limit_squared = exposure_limit * exposure_limit
   100 * limit_squared / (limit_squared + level * level)
@@ -46,7 +44,7 @@ pub fn Score.new(shifts: [Shift]) -> Score {
 
   claim result.points == points_for(result.averages[Int(result.worst)])
 
-  // However clean the others are, a month passes only if nobody averaged more than 3 mg/m³.
+  // However clean the others are, a month scores 50 only if nobody averaged more than 3 mg/m³.
   claim (result.points >= 50) == every worker: Worker { month_average(shifts, worker) <= 3_000 }
 
   var averages: [Size; 8] = [0; 8]
