@@ -5,6 +5,7 @@ import json { Json }
 import settings
 import unix
 import web
+import ./built { put, start }
 
 data Login is Json { name: Text, password: Text }
 data Joined is Json { token: Text }
@@ -52,28 +53,12 @@ fn play(api: web.Client, seed: Int, strategy: Strategy) -> Int {
   api.get_json<Review>("/games/{game.id}/review").score
 }
 
-fn put(api: web.Client, path: Url, body: Str) {
-  _ = api.request(path, web.Request {
-    method: "PUT",
-    body: :bytes("application/json", copy body.bytes),
-  })
-}
-
 fn buy_booths(api: web.Client, id: Str, workers: [Text]) {
   for worker in workers {
     machine = usual_machines.get(worker) else panic("only machine workers are sampled")
     order = json.object().put("machine", machine).put("hood", "booth").finish()
     _ = api.post_json<Game>("/games/{id}/hoods", order)
   }
-}
-
-// Starts the server, and waits until it says that it's ready.
-fn start() -> exec.Child {
-  program = settings.program("PROGRAM") else panic("PROGRAM isn't set")
-  options = exec.Start { output: :pipe, error: :inherit, overrides: exec.any_environment() }
-  :started(server) = exec.start(program, options) else panic("the server didn't start")
-  if Exec.stream(server, :output)?.next() is none { panic("the server didn't start") }
-  server
 }
 
 fn main() {

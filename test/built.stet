@@ -1,0 +1,20 @@
+// Starts and calls the built server, for the scripts in this folder.
+import exec
+import settings
+import web
+
+// Starts the server, and waits until it says that it's ready.
+pub fn start() -> exec.Child {
+  program = settings.program("PROGRAM") else panic("PROGRAM isn't set")
+  options = exec.Start { output: :pipe, error: :inherit, overrides: exec.any_environment() }
+  :started(server) = exec.start(program, options) else panic("the server didn't start")
+  if Exec.stream(server, :output)?.next() is none { panic("the server didn't start") }
+  server
+}
+
+pub fn put(api: web.Client, path: Url, body: Str) {
+  _ = api.request(path, web.Request {
+    method: "PUT",
+    body: :bytes("application/json", copy body.bytes),
+  })
+}
