@@ -18,6 +18,8 @@ A workplace air game, played over HTTP. You're the trainee hygienist at a woodwo
 
 It listens on `HOST` and `PORT` (127.0.0.1:8080), and keeps its data in the folder `DATA` (data/).
 
+**On a server that strangers can reach, set `JOIN_CODE`,** or anyone can make accounts until it's full. `POST /join` then needs that exact text as its `code`, and gets 403 without it. Nothing else needs the code, so you can change or remove it without shutting anyone out. It must have at least 12 characters, or the server won't start. Wrong guesses aren't limited, so choose one that's hard to guess.
+
 ## Playing
 
 ```sh
@@ -44,7 +46,7 @@ api $game/review | jq '.score, .workers[0]'
 | Route | What it does |
 |-|-|
 | `GET /factory` | The handbook: rooms, doors, machines, prices, each worker's rota, each day's wind and the terms for passing. It needs no account |
-| `POST /join`, `POST /login`, `POST /logout`, `DELETE /me` | Accounts |
+| `POST /join`, `POST /login`, `POST /logout`, `DELETE /me` | Accounts. Joining needs a `code` too, if the server has one |
 | `POST /games` | Starts a game. Give a class the same `seed`, or send `{}` for a secret one. Whoever knows a seed can rehearse it |
 | `GET /games`, `GET /games/:id`, `DELETE /games/:id` | Your games. A sample's `mg_m3` is null while it's at the lab |
 | `POST /games/:id/hoods` | Buys an `arm` or a `booth` for a machine |

@@ -6,3 +6,5 @@ limits src/main.stet
   may read $BACKUP_SENT
   // `including` lets an operator link a subfolder to another disk, which they name in MORE_DATA.
   may edit ($DATA or data) including $MORE_DATA
+  // So that the join code can't reach a reply or the log from anywhere else.
+  only src/access may use settings.Secret.expose

@@ -1,9 +1,12 @@
 // Who may do what. Handlers look inside rows only through these functions, and don't test the
 // caller themselves.
 //
-// A member may play their own games, and nobody else may see them.
+// A member may play their own games, and nobody else may see them. While there's a join code, only
+// those who send it may become members.
 
 import error
+import settings
+import sha256
 import server/http
 import server/private_rows { Private, Reader }
 import server/saved_state { Tx }
@@ -45,4 +48,27 @@ pub fn read_game(viewer: Viewer, stored: Private<Game>) -> Game? {
 pub fn game(state: State, viewer: Viewer, id: Str) -> Game {
   stored = error.found(state.games.get(viewer.key(id)))
   error.found(read_game(viewer, stored))
+}
+
+// Who may make an account.
+pub type Joining = open | by_code(settings.Secret)
+
+pub fn joining_from_settings() -> Joining {
+  match settings.secret("JOIN_CODE") {
+    some(code) if code.expose().char_count() >= 12 => :by_code(code)
+    // Even `settings.has` takes an empty variable for one that isn't set, and that mustn't leave
+    // the server open.
+    none if not Env.names().has("JOIN_CODE") => :open
+    else => fail settings.invalid("JOIN_CODE", "must have at least 12 characters")
+  }
+}
+
+pub fn may_join(joining: Joining, sent_code: Text?) -> Bool {
+  claim result == match joining {
+    :open => true
+    :by_code(code) => sent_code is some(sent) and sent.bytes == code.expose().bytes
+  }
+
+  :by_code(code) = joining else return true
+  sent_code is some(sent) and sha256.constant_time_eq(sent, code.expose())
 }

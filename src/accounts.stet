@@ -1,8 +1,11 @@
 // Signing up, logging in and leaving.
+import error
+import settings
 import server/account
 import server/http { Anyone, NoLimit, Request, Response, SignedIn }
 import server/members
 import server/verbs { Verbs }
+import ./access { Joining }
 import ./state { database, State }
 
 pub fn add_routes(edit router: http.Router<Text>) {
@@ -18,8 +21,15 @@ pub fn add_routes(edit router: http.Router<Text>) {
   members.on_removed(edit router, database, State.remove_member)
 }
 
-// server/members limits these two itself.
+// server/members limits sign-ups and logins itself.
 fn join(_: Anyone<NoLimit>, request: Request) -> Response {
+  // The code is checked first, so that a stranger can't learn which names are taken. One that isn't
+  // text is as good as missing.
+  code = account.text_if_sent(request, "code") catch _ { none }
+  if not access.may_join(settings.Given<Joining>.get(), code) {
+    fail error.forbidden("You need the right code to join.", code: "bad_join_code")
+  }
+
   members.sign_up_by_name(request, database)
 }
 
