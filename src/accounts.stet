@@ -23,6 +23,20 @@ pub fn add_routes(edit router: http.Router<Text>) {
 
 // server/members limits sign-ups and logins itself.
 fn join(_: Anyone<NoLimit>, request: Request) -> Response {
+  // While there's a code, nobody is signed up unless their own request had it.
+  claim before members.sign_up_by_name(signing_up, _) {
+    any settings.Given<Joining>.get() returned joining {
+      if joining is :by_code(needed) {
+        any account.text_if_sent(asked, field) returned sent {
+          identical(asked, signing_up)
+            and field == "code"
+            and sent is some(text)
+            and text.bytes == needed.expose().bytes
+        }
+      }
+    }
+  }
+
   // The code is checked first, so that a stranger can't learn which names are taken. One that isn't
   // text is as good as missing.
   code = account.text_if_sent(request, "code") catch _ { none }

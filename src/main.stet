@@ -4,6 +4,7 @@
 import cores
 import settings
 import system
+import server/account
 import server/auth
 import server/config
 import server/http
@@ -27,6 +28,10 @@ claim never uses private_rows.read_as except [access.viewer_for, access.writer_f
 
 // Every game is started by the route whose claim says where its seed comes from.
 claim never uses game.Game.new except [games.create]
+
+// Every sign-up goes through the route whose claim says that it takes the join code.
+claim never uses members.sign_up_by_name except [accounts.join]
+claim never uses account.sign_up_with_rules except [members.sign_up_by_name]
 
 fn add_routes(edit router: http.Router<Text>) {
   accounts.add_routes(edit router)

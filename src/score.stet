@@ -72,8 +72,14 @@ pub fn over_limit_in_last_week(shifts: [Shift]) -> List<Worker> {
 
   claim result == Worker.all.filter(worker => was_over_in_last_week(shifts, worker))
 
+  Worker.all.filter(worker => has_bad_last_week(shifts, worker))
+}
+
+fn has_bad_last_week(shifts: [Shift], worker: Worker) -> Bool {
+  require shifts.size == days_in_month
+
+  claim result == was_over_in_last_week(shifts, worker)
+
   last_week = shifts[last_week_from_day - 1..]
-  Worker.all.filter(worker => {
-    last_week.any(shift => shift.exposures[Int(worker)].level() > exposure_limit)
-  })
+  last_week.any(shift => shift.exposures[Int(worker)].level() > exposure_limit)
 }
