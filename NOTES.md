@@ -1,7 +1,7 @@
 # Notes
 
 ## Open questions
-None.
+- **Should wrong join codes be limited?** They aren't, since every wrong one is to get 403, and a limit by address would let one stranger shut out a class that shares it. One client can try over 1,000 a second, so a code that's easy to guess won't keep anyone out.
 
 ## Rules that must always hold
 1. As much air leaves each room as enters it.
@@ -33,6 +33,7 @@ None.
 - If workers tie for worst, the review names the first in the handbook.
 - Once the month is over, the air view shows day 20.
 - Deleting an account deletes its games.
-- A join code has to match exactly, capitals included. A missing or wrong one gets the same 403, whether or not the name is taken. Without `JOIN_CODE`, anyone may join, and any `code` is ignored.
+- A join code has to match exactly, capitals included. A missing or wrong one gets the same 403, whether or not the name is taken, and so does a body that can't be read. Without `JOIN_CODE`, anyone may join, and any `code` is ignored.
+- Whoever may join can make any number of accounts, at up to 600 an hour from one address.
 - Only joining needs the code, so accounts go on working when it's set, changed or removed. It appears in no reply and no log.
-- The server doesn't start if `JOIN_CODE` is empty, or has fewer than 12 characters.
+- The server doesn't start if `JOIN_CODE` is empty, or has fewer than 12 characters. It counts Unicode code points, not bytes.

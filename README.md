@@ -74,10 +74,12 @@ The factory and its figures are invented, so don't use them to assess a real wor
 | A game's view lists every sample. Its result is its wearer's exposure for that shift, and is withheld until the next day's shift is over, or the month is | Writing that as JSON |
 | Until the twentieth shift is over, two games that were played alike differ only in the results that are back, whatever their seeds. That covers a game's view, its line in the list, the air view, the review's refusal, and each move's reply or refusal | That the routes send just those replies. Nothing checks how long a reply takes |
 | A game has the seed that it was given, or else one that's drawn at random from 10¹⁵ | That every digit of a seed changes the month. Nothing rules out a faster way to find a seed than trying them all |
-| The score is that of the worker with the highest average, and more dust for them never raises it. It's 50 or more just when nobody's average, rounded down to a µg/m³, is over 3 mg/m³ | The score's formula, and that choosing two booths by sampling beats one fixed guess at them. Other plans can pass without a sample (see NOTES.md) |
+| The score is that of the worker with the highest average, and more dust for them never raises it. It's 50 or more just when nobody's average, rounded down to a µg/m³, is over 3 mg/m³ | The score's formula, and that choosing two booths by sampling beats one fixed guess at them. A lucky plan can still pass without a sample |
+| A new game passes just when its score is 70 or more, and nobody was over 3 mg/m³ on any of days 16 to 20. One on the old terms passes just when its score is 50 or more. The review has the game's own pass mark, and lists just those who were over in the last week, once each and in order | That a game which an earlier build saved is read as having the old terms, and that the handbook gives the new ones |
 | The review has that score, the worst-exposed worker, and everyone's exposure on each day. Each worker's sources add up to their average | Which machine and route each share is credited to, the order of the lists, and the review's other figures |
 | A move is accepted just when the month isn't over and it's allowed: a hood that's affordable and no worse than the last, up to two fans in openings of their own, any doors, or today's shift with up to three different wearers. It changes only what it names, and a refused move changes nothing. The hoods never cost more than 3,000 | Which refusal is given, that moves which arrive together take turns, and that an accepted one outlasts a crash, a power cut or a full disk |
-| No route changes a saved game's seed, or a day that was worked in it. Its owner can still delete the game | That a route makes the move that was asked for, and saves it |
+| No route changes a saved game's seed, its terms, or a day that was worked in it. Its owner can still delete the game | That a route makes the move that was asked for, and saves it |
 | A saved game can be opened or changed only as its owner, given that sign-in is right | That strangers can't tell that it exists, and that deleting an account deletes its games |
+| While the server has a join code, nobody is signed up unless their request's `code` equals it | Reading `JOIN_CODE` and refusing a short one, that the right code does let someone in, that the refusal is the same for any name, and that the code is in no reply or log |
 
 The proofs cover calls that return, so they don't rule out a panic, and those about saved games trust the store. The limit of 200 games for an account isn't proved, but is checked on every save.
