@@ -1,7 +1,7 @@
 # Notes
 
 ## Open questions
-- **Should wrong join codes be limited?** They aren't, since every wrong one is to get 403, and a limit by address would let one stranger shut out a class that shares it. One client can try over 1,000 a second, so a code that's easy to guess won't keep anyone out.
+None.
 
 ## Rules that must always hold
 1. As much air leaves each room as enters it.
@@ -14,6 +14,9 @@
 8. I never pass a new game with a score under 70, or with anyone over the limit on a day of the last week. Otherwise I always pass.
 9. A game is judged on the terms that it began with.
 10. While there's a join code, nobody gets an account without it.
+11. Swaps move people, never work. Every hour has the same tasks and the same dust in each room, and whoever isn't swapped breathes just what they would have.
+12. Nobody ever works a machine untrained, or loses their break.
+13. Until the month is over, neither a swap nor its refusal tells me anything about exposure that my results haven't.
 
 ## Other rules
 - A month is twenty working days, with one shift on each. The lab counts working days too, so Friday's sample is back on Tuesday morning. The exception is day 20's samples, which come back with the review, as soon as that shift is over.
@@ -26,14 +29,22 @@
 - A hood works from the next shift, and can't be moved or sold. Going from an arm to a booth costs the difference, and ordering the hood that's already there is free.
 - The handbook gives a fan's or a hood's flow with no pressure across it. It moves less against pressure, and more with it.
 - Two fans can't share a window or a wall. A fan between rooms works whether or not their door is propped.
+- A list of swaps gets 400 if a swap has no hours, an hour that's repeated or not from 1 to 8, the same person twice, or either person's break. It also does if anyone is in two swaps at once, or one weekday's swaps add up to more than four hours. `no_evidence` comes next, and then `not_trained`, whichever swaps they apply to. Once the month is over, `month_is_over` comes before them all.
+- Any result that's back from the lab is evidence for its wearer, however old it is, and even if it's from a day when they were swapped. Exactly 1.500 mg/m³ isn't over the action level.
+- A worker's closeness and their sampler go with them to any machine.
+- An hour of a swap counts once toward its weekday's four, and once in each of the two workers' `hours_swapped`, even if they had the same task.
+- A course costs nothing, takes nobody off their work, and can't be cancelled. One that's booked too late to be ready by day 20 still takes a place. Booking someone who's already trained or booked on that machine succeeds, even with no place left, and changes nothing.
+- A review's figures without swaps are for the handbook's rota, with each day's hoods, fans and doors as they were. They don't count toward passing. `worst_if_nothing_done_mg_m3` has no swaps either.
+- A game that was begun before there were swaps can have swaps and courses too. Its earlier days were worked on the handbook's rota.
 - A shift's request names its day, and gets 409 if that isn't today. No move is accepted after day 20.
 - Every shift is eight hours, break included, and starts with clean air. Dust doesn't settle, and none comes back in from outdoors.
-- The rota and the wind are the same in every game. The seed picks how dusty each machine is, how close each worker stands, and each day's workload, which is within 25% of usual.
+- The handbook's rota and the wind are the same in every game. The seed picks how dusty each machine is, how close each worker stands, and each day's workload, which is within 25% of usual.
 - A seed is a whole number from 0, of up to fifteen digits. One that the server picked is drawn from all of those, so that a player can't try them all against their samples, and is shown only in the review.
 - If workers tie for worst, the review names the first in the handbook.
-- Once the month is over, the air view shows day 20.
+- Once the month is over, the air view shows day 20, and a game's rota shows who was trained on day 20.
 - Deleting an account deletes its games.
 - A join code has to match exactly, capitals included. A missing or wrong one gets the same 403, whether or not the name is taken, and so does a body that can't be read. Without `JOIN_CODE`, anyone may join, and any `code` is ignored.
+- Wrong join codes aren't limited.
 - Whoever may join can make any number of accounts, at up to 600 an hour from one address.
 - Only joining needs the code, so accounts go on working when it's set, changed or removed. It appears in no reply and no log.
 - The server doesn't start if `JOIN_CODE` is empty, or has fewer than 12 characters. It counts Unicode code points, not bytes.
