@@ -8,6 +8,7 @@ import ./factory { Day, Door, Machine, days_in_month }
 import ./refusal { Refusal }
 import ./rota { Worker }
 import ./terms { Terms }
+import ./training { Training }
 
 pub const max_samplers = 3
 pub const lab_days = 2
@@ -20,6 +21,7 @@ pub type Game {
   pub readonly controls: Controls,
   shifts: List<Shift>,
   terms: Terms = :score_alone,  // The default is for games that were saved before they had terms.
+  pub readonly training: Training = Training(),
 }
   claim @shifts.size <= days_in_month
   claim every shift in @shifts { shift.sampled.size <= max_samplers }
@@ -59,6 +61,7 @@ pub type Move =
   | buy_hood(Machine, Hood)
   | set_fans(List<Fan>)
   | prop_doors(List<Door>)
+  | book_course(Worker, Machine)
   // It names its day, so that a request that's sent twice can't use up two.
   | work_shift(day: Int, sampled: List<Worker>)
 
@@ -67,6 +70,7 @@ spec fn Game.allows(self, move: Move) -> Bool {
     :buy_hood(machine, hood) => @controls.can_buy(machine, hood)
     :set_fans(fans) => controls.can_place(fans)
     :prop_doors(_) => true
+    :book_course(worker, machine) => @training.can_book(worker, machine)
     :work_shift(day, sampled) => day == @shifts.size + 1
       and sampled.size <= 3
       and every i in 0..sampled.size {
@@ -111,6 +115,7 @@ pub fn Game.play(edit self, move: Move) {
     :buy_hood(machine, hood) => @controls.buy_hood(machine, hood)
     :set_fans(fans) => @controls.set_fans(fans)
     :prop_doors(doors) => @controls.prop_doors(doors)
+    :book_course(worker, machine) => @training.book(worker, machine, today)
     :work_shift(day, sampled) => {
       if day != today { fail Refusal.wrong_day }
       if sampled.size > max_samplers { fail Refusal.too_many_samplers }

@@ -6,6 +6,7 @@ import ./factory { Door, Machine }
 import ./game { Game }
 import ./rota { Worker }
 import ./score { Score }
+import ./training { Course }
 
 pub data GameView {
   id: Text,
@@ -14,6 +15,7 @@ pub data GameView {
   hoods: List<FittedHood>,
   fans: List<Fan>,
   propped: List<Door>,
+  courses: List<Course>,
   samples: List<SampleView>,
 }
 
@@ -39,6 +41,7 @@ pub fn GameView.new(id: Str, game: Game) -> GameView {
     hoods: game.controls.hoods.map((machine, hood) => FittedHood { machine, hood }),
     fans: game.controls.fans,
     propped: game.controls.propped.keys(),
+    courses: game.training.courses,
     samples: game.samples().map(sample => {
       mg_m3 = sample.level.map(level => Milligrams.units(level))
       SampleView { day: sample.day, worker: sample.worker, mg_m3 }

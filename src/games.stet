@@ -24,6 +24,7 @@ pub fn add_routes(edit router: http.Router<Text>) {
   router.write("POST /games/:id/hoods", buy_hood)
   router.write("PUT /games/:id/fans", set_fans)
   router.write("PUT /games/:id/doors", prop_doors)
+  router.write("POST /games/:id/courses", book_course)
   router.write("POST /games/:id/shifts", work_shift)
   router.read("GET /games/:id/review", show_review)
 }
@@ -105,6 +106,12 @@ data DoorPlan is Json { propped: List<Door> }
 
 fn prop_doors(caller: SignedIn<Text>, request: Request, id: Str, plan: DoorPlan) -> Response {
   play(caller, request, id, :prop_doors(plan.propped))
+}
+
+data Booking is Json { worker: Worker, machine: Machine }
+
+fn book_course(caller: SignedIn<Text>, request: Request, id: Str, booking: Booking) -> Response {
+  play(caller, request, id, :book_course(booking.worker, booking.machine))
 }
 
 data ShiftPlan is Json { day: Int, samplers: List<Worker> = [] }

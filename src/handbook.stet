@@ -9,6 +9,7 @@ import ./game
 import ./rota { Task, Weekday, Worker }
 import ./score
 import ./terms
+import ./training
 
 pub fn add_routes(edit router: http.Router<Text>) { router.read("GET /factory", describe) }
 
@@ -19,6 +20,8 @@ data Handbook {
   budget: Int,
   samplers: Int,
   lab_days: Int,
+  courses: Int,
+  course_days: Int,
   hoods: List<HoodEntry>,
   fans: Int,
   fan_speeds: List<SpeedEntry>,
@@ -55,6 +58,8 @@ fn describe(_: Anyone) -> Handbook {
     budget: controls.budget,
     samplers: game.max_samplers,
     lab_days: game.lab_days,
+    courses: training.max_courses,
+    course_days: training.course_days,
     hoods: Hood.all.map(hood => {
       HoodEntry {
         hood,

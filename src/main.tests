@@ -57,6 +57,7 @@ test "anyone can read the handbook" with scenarios {
       == [3_000, 3, 2, 2]
     expect handbook.json_at("exposure_limit_mg_m3") == "3.000"
     expect handbook.int_at("pass_mark") == 70 and handbook.int_at("last_week_from_day") == 16
+    expect handbook.int_at("courses") == 2 and handbook.int_at("course_days") == 3
     expect handbook.json_at("hoods.0")
       == `{"hood":"arm","price":600,"flow_m3_h":400,"best_capture_percent":60}`
     expect handbook.json_at("machines.0")
@@ -212,12 +213,13 @@ test "whatever fails, an accepted shift is kept and a retry doesn't work another
   })
 }
 
-test "whatever fails, an accepted hood, fan or door is kept, and a retry costs nothing more"
+test "whatever fails, any other accepted move is kept, and a retry costs nothing more"
     with scenarios {
   (method, route, body) = each(
     ("POST", "hoods", `{"machine":"router","hood":"booth"}`),
     ("PUT", "fans", mill_fan),
     ("PUT", "doors", `{"propped":["east_door"]}`),
+    ("POST", "courses", `{"worker":"hana","machine":"chipper"}`),
   )
 
   with_server(() => {
@@ -507,6 +509,7 @@ test "someone else's game is as good as missing" with scenarios {
       buy(bo, path, "trimmer", "arm"),
       bo.put("{path}/fans", mill_fan),
       bo.put("{path}/doors", `{"propped":["east_door"]}`),
+      book(bo, path, "hana", "chipper"),
       work(bo, path, 1),
       bo.delete(path),
     ]
@@ -703,5 +706,45 @@ test "the server won't start with a join code of under 12 characters" with scena
 
     start(["JOIN_CODE=sawdust-spri"])
     expect try_joining("bob", `"sawdust-spri"`).status() == 200
+  })
+}
+
+fn book(player: TestClient, path: Str, worker: Str, machine: Str) -> Reply {
+  booking = json.object().put("worker", worker).put("machine", machine).finish()
+  player.post("{path}/courses", booking)
+}
+
+// A refusal's status and code.
+fn refusal_of(reply: Reply) -> Text { "{reply.status()} {reply.text_at("error")}" }
+
+test "a game has two places on courses, and a booking that isn't needed takes none" with scenarios {
+  with_server(() => {
+    ann = sign_up("ann")
+    path = new_game(ann)
+    expect book(ann, path, "gus", "router").json_at("courses") == "[]"
+    hanas = `{"worker":"hana","machine":"chipper","ready_on_day":4}`
+    expect book(ann, path, "hana", "chipper").json_at("courses") == "[{hanas}]"
+
+    _ = work(ann, path, 1)
+    expect book(ann, path, "hana", "chipper").json_at("courses") == "[{hanas}]"
+    full = book(ann, path, "ben", "trimmer")
+    bens = `{"worker":"ben","machine":"trimmer","ready_on_day":5}`
+    expect full.json_at("courses") == "[{hanas},{bens}]" and full.int_at("money_left") == 3_000
+
+    expect refusal_of(book(ann, path, "eli", "router")) == "409 no_course_left"
+    expect book(ann, path, "hana", "chipper").body == full.body
+    expect book(ann, path, "gus", "router").body == full.body
+  })
+}
+
+test "bookings that arrive together can't take more than two places" with scenarios {
+  with_server(() => {
+    ann = sign_up("ann")
+    path = new_game(ann)
+    statuses = simulate(only: [], () => {
+      tasks.map_index(3, at => book(ann, path, "hana", Machine.all[at].name).status())
+    })
+
+    expect statuses.sorted() == [200, 200, 409] and ann.get(path).int_at("courses.size") == 2
   })
 }

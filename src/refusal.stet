@@ -9,6 +9,7 @@ pub type Refusal =
   | opening_taken
   | too_many_samplers
   | sampled_twice
+  | no_course_left
   | wrong_day
   | month_is_over
   | month_not_over
@@ -21,6 +22,7 @@ pub table explain(refusal: Refusal) -> error.Error {
   :opening_taken     => error.bad_request("Two fans can't share an opening.", code: "opening_taken")
   :too_many_samplers => error.bad_request("There are only three samplers.", code: "too_many_samplers")
   :sampled_twice     => error.bad_request("A worker wears one sampler.", code: "sampled_twice")
+  :no_course_left    => error.conflict("There are only two places on courses.", code: "no_course_left")
   :wrong_day         => error.conflict("Only today's shift can be worked.", code: "wrong_day")
   :month_is_over     => error.conflict("The month is over.", code: "month_is_over")
   :month_not_over    => error.conflict("The review comes after the last shift.", code: "month_not_over")

@@ -1,0 +1,51 @@
+// Who may work which machine, and the courses that a player can book to change that.
+import json { Json }
+import server/store
+import ./factory { Day, Machine }
+import ./refusal { Refusal }
+import ./rota { Weekday, Worker }
+
+pub const max_courses = 2
+pub const course_days = 3
+
+// A course that's booked late is ready only after the month is over.
+pub data Course is Json { worker: Worker, machine: Machine, ready_on_day: Int }
+
+// In the order booked.
+pub type Training { pub readonly courses: List<Course> = [] }
+  claim @courses.size <= max_courses
+
+pub Training is store.Row
+
+pub fn Training.new() -> Training { Training {} }
+
+// Everyone starts out trained on the machines in their own week in the handbook.
+fn starts_trained(worker: Worker, machine: Machine) -> Bool {
+  Weekday.all.any(weekday => rota.tasks_of(worker, weekday).any(task => task.machine == machine))
+}
+
+pub fn Training.covers(self, worker: Worker, machine: Machine, day: Int) -> Bool {
+  starts_trained(worker, machine) or @courses.any(course => {
+    course.worker == worker and course.machine == machine and course.ready_on_day <= day
+  })
+}
+
+// Whether a worker neither starts out trained on a machine, nor is booked on it.
+pub spec fn Training.needs_course(self, worker: Worker, machine: Machine) -> Bool {
+  (every weekday: Weekday {
+    every task in rota.tasks_of(worker, weekday) { task.machine != machine }
+  }) and every course in @courses { course.worker != worker or course.machine != machine }
+}
+
+pub spec fn Training.can_book(self, worker: Worker, machine: Machine) -> Bool {
+  @courses.size < 2 or not @needs_course(worker, machine)
+}
+
+// Booking someone who's already trained or booked changes nothing, so a request can be repeated
+// safely.
+pub fn Training.book(edit self, worker: Worker, machine: Machine, today: Day) {
+  is_booked = @courses.any(course => course.worker == worker and course.machine == machine)
+  if is_booked or starts_trained(worker, machine) { return }
+  if @courses.size == max_courses { fail Refusal.no_course_left }
+  @courses.push(Course { worker, machine, ready_on_day: today + course_days })
+}
