@@ -6,6 +6,7 @@ import ./dust { Haze }
 import ./dust_model { Release }
 import ./factory { Day, Machine }
 import ./rota { Task, Weekday, Worker, hours, hours_in_shift }
+import ./swaps { Swap, tasks_with }
 import ./ventilation { Ventilation }
 
 // The m³ an hour that pass between a machine and its worker's face, on their way into the room.
@@ -34,13 +35,20 @@ pub type Exposures = [Exposure; 8]
 // hour.
 pub data Plume { machine: Machine, escaped: [Size; hours_in_shift], haze: Haze }
 
-pub fn simulate_shift(conditions: Conditions, controls: Controls, day: Day) -> Exposures {
-  // Each worker meets each machine's dust on their own rota, in that day's air, and nothing else.
+// Swaps move people and never work, so they have no part in the plumes.
+pub fn simulate_shift(
+  conditions: Conditions,
+  controls: Controls,
+  day: Day,
+  swaps: [Swap] = [],
+) -> Exposures {
+  // Each worker meets each machine's dust at the tasks that they do, in that day's air, and nothing
+  // else.
   claim every worker: Worker {
     every machine: Machine {
       spec days_air = ventilation.ventilate(controls, factory.wind_on(day))
       spec plume = plume_of(machine, conditions, days_air, rota.weekday_of(day))
-      spec tasks = rota.tasks_of(worker, rota.weekday_of(day))
+      spec tasks = tasks_with(swaps, worker, rota.weekday_of(day))
       every route: Route {
         level_from(result[Int(worker)].intakes, machine, route)
           == met(plume, tasks, conditions.closeness_of(worker), route)
@@ -54,11 +62,11 @@ pub fn simulate_shift(conditions: Conditions, controls: Controls, day: Day) -> E
   var exposures = [Exposure { intakes: [] }; 8]
   for at, worker in Worker.all {
     invariant every done in Worker.all[..at] {
-      done_tasks = rota.tasks_of(done, weekday)
+      done_tasks = tasks_with(swaps, done, weekday)
       has_met(exposures[Int(done)], plumes, done_tasks, conditions.closeness_of(done))
     }
 
-    (tasks, closeness) = (rota.tasks_of(worker, weekday), conditions.closeness_of(worker))
+    (tasks, closeness) = (tasks_with(swaps, worker, weekday), conditions.closeness_of(worker))
     exposures[at] = exposure_to(plumes, tasks, closeness)
   }
 

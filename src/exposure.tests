@@ -1,6 +1,6 @@
 import ./conditions { Seed }
 import ./controls { Fan }
-import ./plans { Plan }
+import ./plans { Plan, Roster }
 
 test "a shift's average, worked by hand" {
   // The store has 800 µg/m³ and the mill has 8,000 all day. The saw gives off 900 mg an hour.
@@ -46,12 +46,37 @@ test "close-up dust comes from just the machines that a worker used" (
   seed: Seed,
   day: Day,
   plan: Plan,
+  roster: Roster,
 ) {
-  for at, exposure in simulate_shift(Conditions(seed, day), plan.controls(), day) {
-    used = rota.tasks_of(Worker.all[at], rota.weekday_of(day)).filter_map(task => task.machine)
+  swaps = roster.swaps()
+  for at, exposure in simulate_shift(Conditions(seed, day), plan.controls(), day, swaps) {
+    used = tasks_with(swaps, Worker.all[at], rota.weekday_of(day)).filter_map(task => task.machine)
     close_up = exposure.intakes.filter(intake => intake.route == :close_up)
     expect Set.of(close_up.map(intake => intake.machine)) == Set.of(used)
   }
+}
+
+test "a swap changes nothing for anyone else" (seed: Seed, day: Day, plan: Plan, roster: Roster) {
+  (conditions, controls, swaps) = (Conditions(seed, day), plan.controls(), roster.swaps())
+  unswapped = simulate_shift(conditions, controls, day)
+  for at, exposure in simulate_shift(conditions, controls, day, swaps) {
+    is_swapped =
+      swaps.any(swap => swap.weekday == rota.weekday_of(day) and swap.involves(Worker.all[at]))
+    expect is_swapped or exposure == unswapped[at]
+  }
+}
+
+test "a worker's closeness goes with them to another's machine" {
+  // In seed 7, Fay's closeness is 190% and Gus's is 70%. On Mondays, Ben is at the router in
+  // hour 3.
+  levels = [Worker.fay, :gus].map(cover => {
+    swap = Swap { weekday: :monday, hours: [3], worker: :ben, cover }
+    intakes = simulate_shift(Conditions(7, 16), Controls(), 16, [swap])[Int(cover)].intakes
+    intakes.first_where(it => it.machine == :router and it.route == :close_up)?.level
+  })
+
+  // It gives off 1,200 mg × 50% × 96% into 900 m³, for an eighth of the shift. That's 80 µg/m³.
+  expect levels == [152, 56]
 }
 
 // figures/shifts.py works these out without the program. The days have every weekday and every

@@ -1,6 +1,8 @@
-// Makes the controls that tests use.
+// Makes the controls and the swaps that tests use.
 import ./controls { Controls, Fan, Hood }
 import ./factory { Door, Machine }
+import ./rota { Hour, Weekday, Worker }
+import ./swaps { Swap }
 
 pub data Plan { hoods: List<(Machine, Hood)> = [], fans: List<Fan> = [], propped: List<Door> = [] }
 
@@ -29,4 +31,18 @@ pub fn fitted() -> Plan {
     ],
     propped: [:loading_bay, :store_mill, :mill_sanding, :east_door, :office_assembly],
   }
+}
+
+pub data Roster { wanted: List<(Weekday, Hour, Hour, Worker, Worker)> }
+
+// Keeps as many of the generated swaps as fit together. Each has one hour or two.
+pub fn Roster.swaps(self) -> List<Swap> {
+  var kept = List<Swap>()
+  for (weekday, first, second, worker, cover) in @wanted {
+    swap = Swap { weekday, hours: Set.of([first + 1, second + 1]).keys(), worker, cover }
+    swaps.check_fit(kept + [swap]) catch _ { continue }
+    kept.push(swap)
+  }
+
+  kept
 }

@@ -9,6 +9,11 @@ pub type Refusal =
   | opening_taken
   | too_many_samplers
   | sampled_twice
+  | bad_hours
+  | too_many_hours
+  | own_cover
+  | on_break
+  | swapped_twice
   | no_course_left
   | wrong_day
   | month_is_over
@@ -22,6 +27,11 @@ pub table explain(refusal: Refusal) -> error.Error {
   :opening_taken     => error.bad_request("Two fans can't share an opening.", code: "opening_taken")
   :too_many_samplers => error.bad_request("There are only three samplers.", code: "too_many_samplers")
   :sampled_twice     => error.bad_request("A worker wears one sampler.", code: "sampled_twice")
+  :bad_hours         => error.bad_request("A swap needs hours from 1 to 8, each given once.", code: "bad_hours")
+  :too_many_hours    => error.bad_request("A weekday has only four hours of swaps.", code: "too_many_hours")
+  :own_cover         => error.bad_request("A swap takes two people.", code: "own_cover")
+  :on_break          => error.bad_request("A break can't be swapped.", code: "on_break")
+  :swapped_twice     => error.bad_request("Nobody can be in two swaps at once.", code: "swapped_twice")
   :no_course_left    => error.conflict("There are only two places on courses.", code: "no_course_left")
   :wrong_day         => error.conflict("Only today's shift can be worked.", code: "wrong_day")
   :month_is_over     => error.conflict("The month is over.", code: "month_is_over")

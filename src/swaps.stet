@@ -1,0 +1,57 @@
+// Job swaps: the hours in which two workers do each other's tasks.
+import arrays
+import json { Json }
+import ./refusal { Refusal }
+import ./rota { Hour, Task, Weekday, Worker, hours_in_shift }
+
+// For all of one weekday's swaps together.
+pub const max_swap_hours = 4
+
+// `hours` is as the player sent it, so it counts from 1, where an Hour counts from 0.
+pub data Swap is Json { weekday: Weekday, hours: List<Int>, worker: Worker, cover: Worker }
+
+pub fn Swap.involves(self, person: Worker) -> Bool { person == @worker or person == @cover }
+
+fn Swap.moves(self, person: Worker, weekday: Weekday, hour: Hour) -> Bool {
+  @weekday == weekday and @involves(person) and @hours.has(hour + 1)
+}
+
+// Whose task in the handbook someone does in an hour.
+fn place_of(swaps: [Swap], person: Worker, weekday: Weekday, hour: Hour) -> Worker {
+  swap = swaps.first_where(swap => swap.moves(person, weekday, hour)) else return person
+  if person == swap.worker { swap.cover } else { swap.worker }
+}
+
+// What someone really does on a weekday.
+pub fn tasks_with(swaps: [Swap], person: Worker, weekday: Weekday) -> [Task; hours_in_shift] {
+  arrays.map(
+    rota.hours,
+    hour => rota.tasks_of(place_of(swaps, person, weekday, hour), weekday)[hour],
+  )
+}
+
+// Fails unless the swaps fit the rota and each other. Whether they're called for, and whether
+// people are trained for them, depends on the game.
+pub fn check_fit(swaps: [Swap]) {
+  // These two come first, so that the lists are short by the time that their items are compared.
+  if swaps.any(swap => swap.hours.is_empty()) { fail Refusal.bad_hours }
+  for weekday in Weekday.all {
+    total = swaps.sum(swap => if swap.weekday == weekday { swap.hours.size } else { 0 })
+    if total > max_swap_hours { fail Refusal.too_many_hours }
+  }
+
+  for swap in swaps {
+    if swap.worker == swap.cover { fail Refusal.own_cover }
+    for number in swap.hours {
+      if not 1 <= number <= hours_in_shift { fail Refusal.bad_hours }
+      if swap.hours.count(other => other == number) > 1 { fail Refusal.bad_hours }
+      hour = number - 1
+      for person in [swap.worker, swap.cover] {
+        if rota.tasks_of(person, swap.weekday)[hour] is :rest { fail Refusal.on_break }
+        if swaps.count(other => other.moves(person, swap.weekday, hour)) > 1 {
+          fail Refusal.swapped_twice
+        }
+      }
+    }
+  }
+}
