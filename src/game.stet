@@ -7,20 +7,29 @@ import ./exposure { Exposures }
 import ./factory { Day, Door, Machine, days_in_month }
 import ./refusal { Refusal }
 import ./rota { Worker }
+import ./swaps { Swap }
 import ./terms { Terms }
 import ./training { Training }
 
 pub const max_samplers = 3
 pub const lab_days = 2
 
+// In µg/m³. A worker can be relieved by a swap only once a result of theirs is over this.
+pub const action_level = 1_500
+
 // The exposures are saved, so that a later change to the model can't alter a day that was worked.
-pub data Shift { sampled: List<Worker>, exposures: Exposures }
+pub data Shift {
+  sampled: List<Worker>,
+  exposures: Exposures,
+  swaps: List<Swap> = [],  // Just those that were made on this day.
+}
 
 pub type Game {
   seed: Seed,
   pub readonly controls: Controls,
   shifts: List<Shift>,
   terms: Terms = :score_alone,  // The default is for games that were saved before they had terms.
+  pub readonly swaps: List<Swap> = [],
   pub readonly training: Training = Training(),
 }
   claim @shifts.size <= days_in_month
@@ -61,6 +70,7 @@ pub type Move =
   | buy_hood(Machine, Hood)
   | set_fans(List<Fan>)
   | prop_doors(List<Door>)
+  | set_swaps(List<Swap>)
   | book_course(Worker, Machine)
   // It names its day, so that a request that's sent twice can't use up two.
   | work_shift(day: Int, sampled: List<Worker>)
@@ -70,12 +80,25 @@ spec fn Game.allows(self, move: Move) -> Bool {
     :buy_hood(machine, hood) => @controls.can_buy(machine, hood)
     :set_fans(fans) => controls.can_place(fans)
     :prop_doors(_) => true
+    :set_swaps(wanted) => swaps.fit(wanted) and every swap in wanted {
+      has_high_result(@shifts, swap.worker) and @training.covers_swap(swap, @shifts.size + 1)
+    }
     :book_course(worker, machine) => @training.can_book(worker, machine)
     :work_shift(day, sampled) => day == @shifts.size + 1
       and sampled.size <= 3
       and every i in 0..sampled.size {
         every j in 0..i { sampled[i] != sampled[j] }
       }
+  }
+}
+
+// Whether a worker wore a sampler on a shift when they breathed over 1.5 mg/m³, and the next day's
+// shift is over too.
+spec fn has_high_result(shifts: [Shift], worker: Worker) -> Bool {
+  any at, shift in shifts {
+    at + 1 < shifts.size
+      and shift.sampled.has(worker)
+      and shift.exposures[Int(worker)].intakes.sum(it => it.level) > 1_500
   }
 }
 
@@ -107,7 +130,7 @@ pub fn Game.play(edit self, move: Move) {
       and @shifts.size == day
       and @shifts[day - 1].sampled == sampled
       and @shifts[day - 1].exposures
-        == exposure.simulate_shift(Conditions(old @seed, day), before, day)
+        == exposure.simulate_shift(Conditions(old @seed, day), before, day, @shifts[day - 1].swaps)
   }
 
   today = @today() else fail Refusal.month_is_over
@@ -115,15 +138,28 @@ pub fn Game.play(edit self, move: Move) {
     :buy_hood(machine, hood) => @controls.buy_hood(machine, hood)
     :set_fans(fans) => @controls.set_fans(fans)
     :prop_doors(doors) => @controls.prop_doors(doors)
+    :set_swaps(wanted) => {
+      swaps.check_fit(wanted)
+      if not wanted.all(swap => @has_evidence_for(swap.worker)) { fail Refusal.no_evidence }
+      if not wanted.all(swap => @training.covers_swap(swap, today)) { fail Refusal.not_trained }
+      @swaps = wanted
+    }
     :book_course(worker, machine) => @training.book(worker, machine, today)
     :work_shift(day, sampled) => {
       if day != today { fail Refusal.wrong_day }
       if sampled.size > max_samplers { fail Refusal.too_many_samplers }
       if Set.of(sampled).size < sampled.size { fail Refusal.sampled_twice }
-      exposures = exposure.simulate_shift(Conditions(@seed, today), @controls, today)
-      @shifts.push(Shift { sampled, exposures })
+      made = @swaps.filter(swap => swap.weekday == rota.weekday_of(today))
+      exposures = exposure.simulate_shift(Conditions(@seed, today), @controls, today, made)
+      @shifts.push(Shift { sampled, exposures, swaps: made })
     }
   }
+}
+
+// It goes by the samples that the player is shown, so that a refusal can't tell them any more.
+fn Game.has_evidence_for(self, worker: Worker) -> Bool {
+  @samples()
+    .any(sample => sample.worker == worker and sample.level is some(level) and level > action_level)
 }
 
 // `level` is the wearer's average µg/m³ for that shift. It's none while the sample is at the lab.

@@ -6,6 +6,7 @@ import ./factory { Door, Machine }
 import ./game { Game }
 import ./rota { Worker }
 import ./score { Score }
+import ./swaps { Swap }
 import ./training { Course }
 
 pub data GameView {
@@ -15,6 +16,7 @@ pub data GameView {
   hoods: List<FittedHood>,
   fans: List<Fan>,
   propped: List<Door>,
+  swaps: List<Swap>,
   courses: List<Course>,
   samples: List<SampleView>,
 }
@@ -41,6 +43,7 @@ pub fn GameView.new(id: Str, game: Game) -> GameView {
     hoods: game.controls.hoods.map((machine, hood) => FittedHood { machine, hood }),
     fans: game.controls.fans,
     propped: game.controls.propped.keys(),
+    swaps: game.swaps,
     courses: game.training.courses,
     samples: game.samples().map(sample => {
       mg_m3 = sample.level.map(level => Milligrams.units(level))

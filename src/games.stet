@@ -14,6 +14,7 @@ import ./replies
 import ./review { Review }
 import ./rota { Worker }
 import ./state { database }
+import ./swaps { Swap }
 
 pub fn add_routes(edit router: http.Router<Text>) {
   router.write("POST /games", create)
@@ -24,6 +25,7 @@ pub fn add_routes(edit router: http.Router<Text>) {
   router.write("POST /games/:id/hoods", buy_hood)
   router.write("PUT /games/:id/fans", set_fans)
   router.write("PUT /games/:id/doors", prop_doors)
+  router.write("PUT /games/:id/swaps", set_swaps)
   router.write("POST /games/:id/courses", book_course)
   router.write("POST /games/:id/shifts", work_shift)
   router.read("GET /games/:id/review", show_review)
@@ -106,6 +108,12 @@ data DoorPlan is Json { propped: List<Door> }
 
 fn prop_doors(caller: SignedIn<Text>, request: Request, id: Str, plan: DoorPlan) -> Response {
   play(caller, request, id, :prop_doors(plan.propped))
+}
+
+data SwapPlan is Json { swaps: List<Swap> }
+
+fn set_swaps(caller: SignedIn<Text>, request: Request, id: Str, plan: SwapPlan) -> Response {
+  play(caller, request, id, :set_swaps(plan.swaps))
 }
 
 data Booking is Json { worker: Worker, machine: Machine }

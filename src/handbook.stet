@@ -8,6 +8,7 @@ import ./factory { Door, Machine, Side, Space }
 import ./game
 import ./rota { Task, Weekday, Worker }
 import ./score
+import ./swaps
 import ./terms
 import ./training
 
@@ -15,11 +16,13 @@ pub fn add_routes(edit router: http.Router<Text>) { router.read("GET /factory", 
 
 data Handbook {
   exposure_limit_mg_m3: Milligrams,
+  action_level_mg_m3: Milligrams,
   pass_mark: Int,
   last_week_from_day: Int,
   budget: Int,
   samplers: Int,
   lab_days: Int,
+  swap_hours: Int,
   courses: Int,
   course_days: Int,
   hoods: List<HoodEntry>,
@@ -53,11 +56,13 @@ fn describe(_: Anyone) -> Handbook {
 
   Handbook {
     exposure_limit_mg_m3: Milligrams.units(score.exposure_limit),
+    action_level_mg_m3: Milligrams.units(game.action_level),
     pass_mark: terms.for_new_games.pass_mark,
     last_week_from_day: score.last_week_from_day,
     budget: controls.budget,
     samplers: game.max_samplers,
     lab_days: game.lab_days,
+    swap_hours: swaps.max_swap_hours,
     courses: training.max_courses,
     course_days: training.course_days,
     hoods: Hood.all.map(hood => {

@@ -12,7 +12,8 @@ import ./conditions { Conditions }
 import ./controls { Controls, Fan }
 import ./exposure
 import ./factory { Door, Machine, Space }
-import ./rota { Worker }
+import ./rota { Weekday, Worker }
+import ./swaps { Swap }
 
 fn with_server(scenario: fn()) { scenarios.run(main, scenario) }
 
@@ -57,6 +58,7 @@ test "anyone can read the handbook" with scenarios {
       == [3_000, 3, 2, 2]
     expect handbook.json_at("exposure_limit_mg_m3") == "3.000"
     expect handbook.int_at("pass_mark") == 70 and handbook.int_at("last_week_from_day") == 16
+    expect handbook.json_at("action_level_mg_m3") == "1.500" and handbook.int_at("swap_hours") == 4
     expect handbook.int_at("courses") == 2 and handbook.int_at("course_days") == 3
     expect handbook.json_at("hoods.0")
       == `{"hood":"arm","price":600,"flow_m3_h":400,"best_capture_percent":60}`
@@ -263,6 +265,8 @@ test "without samplers, two factories look alike until the review" with scenario
         expect ann.get("{path}/review").text_at("error") == "month_not_over"
         replies = [
           buy(ann, path, "router", "arm"),
+          set_swaps(ann, path, [covering(:gus, Worker.all[day % 6], [1])]),
+          book(ann, path, "hana", Machine.all[day % 6].name),
           ann.get("{path}/air"),
           work(ann, path, day),
           ann.get(path),
@@ -399,9 +403,14 @@ test "a good score fails if anyone was over the limit in the last week, sampled 
   })
 }
 
-fn micrograms_on(review: Reply, worker: Str, day: Int) -> Int {
+// Where a worker is in a review.
+fn entry_of(review: Reply, worker: Str) -> Text {
   at = List.filled_by(8, at => review.text_at("workers.{at}.worker")).find(worker)
-  micrograms(review, "workers.{at else panic("everyone is reviewed")}.daily_mg_m3.{day - 1}")
+  "workers.{at else panic("everyone is reviewed")}"
+}
+
+fn micrograms_on(review: Reply, worker: Str, day: Int) -> Int {
+  micrograms(review, "{entry_of(review, worker)}.daily_mg_m3.{day - 1}")
 }
 
 // Plays seed 7 with two booths from day 4. Every door is propped and both fans are on, except on
@@ -475,6 +484,11 @@ test "no route tells a player her seed, or a sample that's at the lab" with scen
     _ = buy(ann, path, "router", "arm")
     for day in 1..=18 { _ = work(ann, path, day) }
     _ = work(ann, path, 19, ["ada", "cleo", "fay"])
+    for worker in [Worker.ada, :cleo, :fay] {
+      _ = set_swaps(ann, path, [covering(:gus, worker, [1])])
+    }
+
+    _ = set_swaps(ann, path, [])
   })
 }
 
@@ -509,6 +523,7 @@ test "someone else's game is as good as missing" with scenarios {
       buy(bo, path, "trimmer", "arm"),
       bo.put("{path}/fans", mill_fan),
       bo.put("{path}/doors", `{"propped":["east_door"]}`),
+      set_swaps(bo, path, []),
       book(bo, path, "hana", "chipper"),
       work(bo, path, 1),
       bo.delete(path),
@@ -526,6 +541,9 @@ fn set_up_customer(name: Str) -> Customer {
   _ = buy(owner, path, "router", "booth")
   _ = owner.put("{path}/fans", mill_fan)
   _ = work(owner, path, 1, ["ada", "ben"])
+  _ = work(owner, path, 2)
+  expect set_swaps(owner, path, [covering(:gus, :ada, [1])]).status() == 200
+  _ = book(owner, path, "hana", "router")
   finished = new_game(owner)
   for day in 1..=20 { _ = work(owner, finished, day) }
   _ = owner.get("{finished}/review")
@@ -548,6 +566,7 @@ test "nobody else can tell that Ann has a game" with scenarios {
     (ann, bo) = (sign_up("ann"), sign_up("bo"))
     path = new_game(bo)
     _ = bo.put("{path}/doors", `{"propped":["east_door"]}`)
+    _ = set_swaps(bo, path, [])
     _ = worlds.secretly(owner: ann, outsiders: [bo, anonymous()], () => ann.post("/games", `{}`))
   })
 }
@@ -746,5 +765,176 @@ test "bookings that arrive together can't take more than two places" with scenar
     })
 
     expect statuses.sorted() == [200, 200, 409] and ann.get(path).int_at("courses.size") == 2
+  })
+}
+
+fn set_swaps(player: TestClient, path: Str, wanted: List<Swap>) -> Reply {
+  player.put("{path}/swaps", json.object().put("swaps", wanted).finish())
+}
+
+fn covering(cover: Worker, worker: Worker, hours: List<Int>, weekday: Weekday = :friday) -> Swap {
+  Swap { weekday, hours, worker, cover }
+}
+
+// Hana covers Dev in hours 2 and 3 of every day.
+const relief = Weekday.all.map(weekday => covering(:hana, :dev, [2, 3], weekday))
+
+// Starts a game with every door propped, and fans blowing into the mill and sanding.
+fn aired_game(player: TestClient, seed: Int) -> Text {
+  path = new_game(player, seed)
+  prop(player, path, Door.all)
+  blow_into(player, path, [:mill, :sanding])
+  path
+}
+
+// A month that the hoods don't save, as far as the morning of day 3.
+fn base_game(player: TestClient) -> Text {
+  path = aired_game(player, seed: 148)
+  _ = work(player, path, 1, ["ada", "cleo", "eli"])
+  _ = work(player, path, 2, ["ben", "dev", "fay"])
+  path
+}
+
+// Plays a base game on to the morning of a later day. The money goes on two booths on day 4.
+fn play_until(player: TestClient, path: Str, morning: Int) {
+  for day in player.get(path).int_at("today")..morning {
+    expect work(player, path, day).status() == 200
+    if day == 3 {
+      for machine in ["router", "chipper"] { _ = buy(player, path, machine, "booth") }
+    }
+  }
+}
+
+fn final_review(player: TestClient, path: Str) -> Reply {
+  play_until(player, path, 21)
+  player.get("{path}/review")
+}
+
+// A base game on the morning of day 7, when Hana is first trained to relieve Dev, and does.
+fn relieved_game(player: TestClient) -> Text {
+  path = base_game(player)
+  play_until(player, path, 4)
+  booked = book(player, path, "hana", "hand_sander")
+  expect booked.int_at("courses.0.ready_on_day") == 7 and booked.int_at("money_left") == 0
+
+  play_until(player, path, 6)
+  expect refusal_of(set_swaps(player, path, relief)) == "409 not_trained"
+  play_until(player, path, 7)
+  expect set_swaps(player, path, relief).json_at("swaps") == json.encode(relief)
+  path
+}
+
+// The figures for swapped workers were worked out apart from the program, to within 3 µg/m³.
+fn is_near(found: Int, expected: Int) -> Bool { (found - expected).abs() <= 3 }
+
+test "a swap waits for the lab, and then shares out a job" with scenarios {
+  with_server(() => {
+    ann = sign_up("ann")
+    (path, plan) = (
+      base_game(ann),
+      `{"swaps":[{"weekday":"friday","hours":[1,2],"worker":"dev","cover":"gus"}]}`,
+    )
+    expect refusal_of(ann.put("{path}/swaps", plan)) == "409 no_evidence"
+    play_until(ann, path, 4)
+    expect "\{\"swaps\":{ann.put("{path}/swaps", plan).json_at("swaps")}}" == plan
+
+    (swapped, base) = (final_review(ann, path), final_review(ann, base_game(ann)))
+    expect verdict(base) == `60 70 ["dev"] false` and swapped.int_at("score") == 63
+    expect micrograms_on(base, "dev", 5) == 2_493
+      and is_near(micrograms_on(swapped, "dev", 5), 1_756)
+    expect micrograms_on(base, "gus", 5) == 275 and is_near(micrograms_on(swapped, "gus", 5), 1_286)
+  })
+}
+
+test "a swap needs a high result for its worker, and then training for both" with scenarios {
+  with_server(() => {
+    ann = sign_up("ann")
+    path = base_game(ann)
+    play_until(ann, path, 4)
+    before = ann.get(path).body
+    (unproven, untrained) = (covering(:gus, :cleo, [1]), covering(:gus, :dev, [2], :monday))
+    lists: List<(List<Swap>, Text)> = [
+      ([unproven], "409 no_evidence"),
+      ([covering(:hana, :cleo, [1])], "409 no_evidence"),
+      ([covering(:ada, :gus, [4])], "409 no_evidence"),  // Nobody sampled his worst day.
+      ([covering(:dev, :gus, [1])], "409 no_evidence"),  // The cover's result doesn't count.
+      ([untrained], "409 not_trained"),                  // Dev would be on the rip saw.
+      ([covering(:hana, :dev, [7, 8])], "409 not_trained"),
+      // It's the order of the rules that decides, and not that of the swaps.
+      ([untrained, unproven], "409 no_evidence"),
+      ([untrained, unproven, covering(:hana, :dev, [4])], "400 on_break"),
+    ]
+
+    for (wanted, refusal) in lists { expect refusal_of(set_swaps(ann, path, wanted)) == refusal }
+    expect ann.get(path).body == before
+  })
+}
+
+test "exactly 1.500 isn't over the action level" with scenarios {
+  (seed, result, status) = each((1_192, "1.500", 409), (1_142, "1.501", 200))
+  with_server(() => {
+    ann = sign_up("ann")
+    path = aired_game(ann, seed)
+    _ = work(ann, path, 1, ["dev"])
+    expect work(ann, path, 2).json_at("samples.0.mg_m3") == result
+    reply = set_swaps(ann, path, [covering(:gus, :dev, [1, 2])])
+    expect reply.status() == status and (status == 200 or reply.text_at("error") == "no_evidence")
+  })
+}
+
+test "swaps that don't fit get 400, and the last ones stand" with scenarios {
+  with_server(() => {
+    ann = sign_up("ann")
+    path = relieved_game(ann)
+    before = ann.get(path).body
+    (longest, other) = (covering(:hana, :dev, [1, 2, 3, 5]), covering(:ada, :fay, [3]))
+    bad_hours: List<List<Int>> = [[], [0], [9], [2, 2], [4], [6], [1, 2, 3, 5, 7]]
+    misfits: List<List<Swap>> = [
+      [covering(:dev, :dev, [2])],
+      [covering(:hana, :dev, [2]), covering(:gus, :dev, [2])],
+      [longest, other],
+    ]
+
+    for wanted in misfits + bad_hours.map(hours => List.filled(1, covering(:hana, :dev, hours))) {
+      expect set_swaps(ann, path, wanted).status() == 400 and ann.get(path).body == before
+    }
+
+    for swap in [longest, other, covering(:hana, :dev, [3, 1])] {
+      expect set_swaps(ann, path, [swap]).json_at("swaps") == json.encode([swap])
+    }
+  })
+}
+
+test "a swap that races a shift is made for all of that shift, or none of it" with scenarios {
+  with_server(() => {
+    ann = sign_up("ann")
+    path = base_game(ann)
+    play_until(ann, path, 5)
+    replies = simulate(only: [], () => tasks.map_index(3, at => match at {
+      0 => work(ann, path, 5, ["dev"])
+      1 => set_swaps(ann, path, [covering(:gus, :dev, [1, 2])])
+      else => book(ann, path, "hana", "router")
+    }))
+
+    expect replies.all(reply => reply.status() == 200)
+    saved = work(ann, path, 6)
+    expect saved.int_at("swaps.size") == 1 and saved.int_at("courses.size") == 1
+    was_in_time = replies[1].int_at("today") == 5
+    expect is_near(micrograms(saved, "samples.6.mg_m3"), if was_in_time { 1_756 } else { 2_493 })
+  })
+}
+
+test "whatever fails, an accepted swap is kept" with scenarios {
+  with_server(() => {
+    ann = sign_up("ann")
+    path = base_game(ann)
+    play_until(ann, path, 4)
+    (before, wanted) = (ann.get(path).body, covering(:gus, :dev, [1, 2]))
+    reply = simulate(() => set_swaps(ann, path, [wanted]))
+    saved = ann.get(path).body
+    if reply.end is :status(200) { expect saved == reply.body }
+
+    retried = set_swaps(ann, path, [wanted])
+    expect retried.int_at("swaps.size") == 1 and (saved == before or saved == retried.body)
   })
 }

@@ -14,6 +14,8 @@ pub type Refusal =
   | own_cover
   | on_break
   | swapped_twice
+  | no_evidence
+  | not_trained
   | no_course_left
   | wrong_day
   | month_is_over
@@ -32,6 +34,8 @@ pub table explain(refusal: Refusal) -> error.Error {
   :own_cover         => error.bad_request("A swap takes two people.", code: "own_cover")
   :on_break          => error.bad_request("A break can't be swapped.", code: "on_break")
   :swapped_twice     => error.bad_request("Nobody can be in two swaps at once.", code: "swapped_twice")
+  :no_evidence       => error.conflict("A swap needs a result that's over the action level.", code: "no_evidence")
+  :not_trained       => error.conflict("Nobody may work a machine untrained.", code: "not_trained")
   :no_course_left    => error.conflict("There are only two places on courses.", code: "no_course_left")
   :wrong_day         => error.conflict("Only today's shift can be worked.", code: "wrong_day")
   :month_is_over     => error.conflict("The month is over.", code: "month_is_over")

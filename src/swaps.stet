@@ -30,6 +30,27 @@ pub fn tasks_with(swaps: [Swap], person: Worker, weekday: Weekday) -> [Task; hou
   )
 }
 
+// Whether each swap has two people, and hours of the shift in which neither has a break or another
+// swap, and no weekday has more than four hours of them.
+pub spec fn fit(swaps: [Swap]) -> Bool {
+  (every weekday: Weekday {
+    swaps.sum(swap => if swap.weekday == weekday { swap.hours.size } else { 0 }) <= 4
+  })
+    and every swap in swaps {
+      swap.worker != swap.cover and swap.hours.size > 0 and every number in swap.hours {
+        1 <= number <= 8
+          and swap.hours.count(other => other == number) == 1
+          and is_free(swaps, swap.worker, swap.weekday, number - 1)
+          and is_free(swaps, swap.cover, swap.weekday, number - 1)
+      }
+    }
+}
+
+spec fn is_free(swaps: [Swap], person: Worker, weekday: Weekday, hour: Hour) -> Bool {
+  rota.tasks_of(person, weekday)[hour] is not :rest
+    and swaps.count(swap => swap.moves(person, weekday, hour)) <= 1
+}
+
 // Fails unless the swaps fit the rota and each other. Whether they're called for, and whether
 // people are trained for them, depends on the game.
 pub fn check_fit(swaps: [Swap]) {

@@ -3,7 +3,8 @@ import json { Json }
 import server/store
 import ./factory { Day, Machine }
 import ./refusal { Refusal }
-import ./rota { Weekday, Worker }
+import ./rota { Task, Weekday, Worker }
+import ./swaps { Swap }
 
 pub const max_courses = 2
 pub const course_days = 3
@@ -27,6 +28,21 @@ fn starts_trained(worker: Worker, machine: Machine) -> Bool {
 pub fn Training.covers(self, worker: Worker, machine: Machine, day: Int) -> Bool {
   starts_trained(worker, machine) or @courses.any(course => {
     course.worker == worker and course.machine == machine and course.ready_on_day <= day
+  })
+}
+
+// A task without a machine needs no training.
+fn Training.covers_task(self, worker: Worker, task: Task, day: Int) -> Bool {
+  machine = task.machine else return true
+  @covers(worker, machine, day)
+}
+
+// Whether each of the two is trained for what they take over from the other.
+pub fn Training.covers_swap(self, swap: Swap, day: Int) -> Bool {
+  rota.hours.all(hour => {
+    if not swap.hours.has(hour + 1) { return true }
+    @covers_task(swap.worker, rota.tasks_of(swap.cover, swap.weekday)[hour], day)
+      and @covers_task(swap.cover, rota.tasks_of(swap.worker, swap.weekday)[hour], day)
   })
 }
 
