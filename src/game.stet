@@ -6,7 +6,7 @@ import ./controls { Controls, Fan, Hood }
 import ./exposure { Exposures }
 import ./factory { Day, Door, Machine, days_in_month }
 import ./refusal { Refusal }
-import ./rota { Worker }
+import ./rota { Task, Worker, hours_in_shift }
 import ./swaps { Swap }
 import ./terms { Terms }
 import ./training { Training }
@@ -163,7 +163,7 @@ fn Game.has_evidence_for(self, worker: Worker) -> Bool {
 }
 
 // `level` is the wearer's average µg/m³ for that shift. It's none while the sample is at the lab.
-pub data Sample { day: Day, worker: Worker, level: Size? }
+pub data Sample { day: Day, worker: Worker, tasks: [Task; hours_in_shift], level: Size? }
 
 // Every sample that has been taken, oldest first.
 pub fn Game.samples(self) -> List<Sample> {
@@ -191,6 +191,7 @@ pub fn Game.samples(self) -> List<Sample> {
       Sample {
         day,
         worker,
+        tasks: swaps.tasks_with(shift.swaps, worker, rota.weekday_of(day)),
         level: if is_back { shift.exposures[Int(worker)].level() } else { none },
       }
     })

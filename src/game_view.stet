@@ -4,7 +4,7 @@ import ./controls { Fan, Hood }
 import ./exposure { Milligrams }
 import ./factory { Door, Machine }
 import ./game { Game }
-import ./rota { Worker }
+import ./rota { Task, Worker, hours_in_shift }
 import ./score { Score }
 import ./swaps { Swap }
 import ./training { Course }
@@ -24,7 +24,7 @@ pub data GameView {
 pub GameView is Json { writes_null = true }
 
 pub data FittedHood { machine: Machine, hood: Hood }
-pub data SampleView { day: Int, worker: Worker, mg_m3: Milligrams? }
+pub data SampleView { day: Int, worker: Worker, tasks: [Task; hours_in_shift], mg_m3: Milligrams? }
 pub SampleView is Json { writes_null = true }
 
 pub fn GameView.new(id: Str, game: Game) -> GameView {
@@ -33,6 +33,7 @@ pub fn GameView.new(id: Str, game: Game) -> GameView {
   claim result.samples.size == reported.size and every at, shown in result.samples {
     shown.day == reported[at].day
       and shown.worker == reported[at].worker
+      and shown.tasks == reported[at].tasks
       and shown.mg_m3?.units == reported[at].level
   }
 
@@ -47,7 +48,7 @@ pub fn GameView.new(id: Str, game: Game) -> GameView {
     courses: game.training.courses,
     samples: game.samples().map(sample => {
       mg_m3 = sample.level.map(level => Milligrams.units(level))
-      SampleView { day: sample.day, worker: sample.worker, mg_m3 }
+      SampleView { day: sample.day, worker: sample.worker, tasks: sample.tasks, mg_m3 }
     }),
   }
 }

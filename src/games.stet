@@ -13,6 +13,7 @@ import ./game_view { GameSummary, GameView }
 import ./replies
 import ./review { Review }
 import ./rota { Worker }
+import ./rota_view { RotaView }
 import ./state { database }
 import ./swaps { Swap }
 
@@ -22,6 +23,7 @@ pub fn add_routes(edit router: http.Router<Text>) {
   router.read("GET /games/:id", show)
   router.write("DELETE /games/:id", delete)
   router.read("GET /games/:id/air", show_air)
+  router.read("GET /games/:id/rota", show_rota)
   router.write("POST /games/:id/hoods", buy_hood)
   router.write("PUT /games/:id/fans", set_fans)
   router.write("PUT /games/:id/doors", prop_doors)
@@ -86,6 +88,10 @@ fn show(caller: SignedIn<Text>, request: Request, id: Str) -> GameView {
 fn show_air(caller: SignedIn<Text>, request: Request, id: Str) -> AirView {
   shown = database.read(request, state => access.game(state, access.viewer_for(caller), id))
   replies.air(shown)
+}
+
+fn show_rota(caller: SignedIn<Text>, request: Request, id: Str) -> RotaView {
+  database.read(request, state => replies.rota(access.game(state, access.viewer_for(caller), id)))
 }
 
 fn show_review(caller: SignedIn<Text>, request: Request, id: Str) -> Review {

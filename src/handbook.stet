@@ -6,11 +6,12 @@ import ./controls { Hood, Speed }
 import ./exposure { Milligrams }
 import ./factory { Door, Machine, Side, Space }
 import ./game
-import ./rota { Task, Weekday, Worker }
+import ./rota { Task, Weekday }
+import ./rota_view { RotaView, WorkerEntry }
 import ./score
 import ./swaps
 import ./terms
-import ./training
+import ./training { Training }
 
 pub fn add_routes(edit router: http.Router<Text>) { router.read("GET /factory", describe) }
 
@@ -44,7 +45,6 @@ data RoomEntry { room: Space, volume_m3: Int, window: Side }
 data DoorEntry { door: Door, between: [Space; 2], outer_wall: Side? }
 data MachineEntry { machine: Machine, room: Space, usual_dust_mg_h: Int }
 data TaskEntry { task: Task, room: Space, machine: Machine? }
-data WorkerEntry { worker: Worker, role: Text, hours: Map<Text, List<Task>> }
 data DayEntry { day: Int, weekday: Weekday, wind_from: Side? }
 DayEntry is Json { writes_null = true }
 
@@ -87,17 +87,7 @@ fn describe(_: Anyone) -> Handbook {
       MachineEntry { machine, room: machine.room, usual_dust_mg_h: machine.usual_dust }
     }),
     tasks: Task.all.map(task => TaskEntry { task, room: task.room, machine: task.machine }),
-    workers: Worker.all.map(worker => WorkerEntry {
-      worker,
-      role: worker.role,
-      hours: week_of(worker),
-    }),
+    workers: RotaView(swaps: [], training: Training(), day: 1).workers,
     month,
   }
-}
-
-fn week_of(worker: Worker) -> Map<Text, List<Task>> {
-  var week = Map<Text, List<Task>>()
-  for weekday in Weekday.all { week[weekday.name] = copy rota.tasks_of(worker, weekday)[..] }
-  week
 }

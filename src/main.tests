@@ -53,6 +53,7 @@ test "anyone can read the handbook" with scenarios {
     expect handbook.json_at("doors.0.between") == `["outdoors","store"]`
     expect handbook.text_at("workers.0.hours.monday.0") == "saw"
     expect handbook.text_at("workers.0.hours.friday.6") == "chip"
+    expect handbook.json_at("workers.0.trained_on") == `["chipper","rip_saw"]`
     expect handbook.text_at("month.1.weekday") == "tuesday"
     expect ["budget", "samplers", "lab_days", "fans"].map(name => handbook.int_at(name))
       == [3_000, 3, 2, 2]
@@ -181,7 +182,7 @@ test "a sample's result is shown two days later" with scenarios {
     ann = sign_up("ann")
     path = new_game(ann)
     expect work(ann, path, 1, ["cleo"]).json_at("samples")
-      == `[{"day":1,"worker":"cleo","mg_m3":null}]`
+      == `[{"day":1,"worker":"cleo","tasks":["belt","belt","inspect","rest","belt","belt","glue","belt"],"mg_m3":null}]`
     wait(7 * 24h)  // It's the game's days that count.
     expect ann.get(path).json_at("samples.0.mg_m3") == "null"
 
@@ -268,6 +269,7 @@ test "without samplers, two factories look alike until the review" with scenario
           set_swaps(ann, path, [covering(:gus, Worker.all[day % 6], [1])]),
           book(ann, path, "hana", Machine.all[day % 6].name),
           ann.get("{path}/air"),
+          ann.get("{path}/rota"),
           work(ann, path, day),
           ann.get(path),
         ]
@@ -315,6 +317,7 @@ test "a secret factory looks like any other, but for the results that are back" 
           player.put("{path}/doors", `{"propped":["east_door"]}`),
           player.get(path),
           player.get("{path}/air"),
+          player.get("{path}/rota"),
           player.get("{path}/review"),
           player.get("/games"),
         ]
@@ -519,6 +522,7 @@ test "someone else's game is as good as missing" with scenarios {
     tries = [
       bo.get(path),
       bo.get("{path}/air"),
+      bo.get("{path}/rota"),
       bo.get("{path}/review"),
       buy(bo, path, "trimmer", "arm"),
       bo.put("{path}/fans", mill_fan),
@@ -819,7 +823,9 @@ fn relieved_game(player: TestClient) -> Text {
 
   play_until(player, path, 6)
   expect refusal_of(set_swaps(player, path, relief)) == "409 not_trained"
+  expect player.get("{path}/rota").json_at("workers.7.trained_on") == "[]"
   play_until(player, path, 7)
+  expect player.get("{path}/rota").json_at("workers.7.trained_on") == `["hand_sander"]`
   expect set_swaps(player, path, relief).json_at("swaps") == json.encode(relief)
   path
 }
@@ -936,5 +942,49 @@ test "whatever fails, an accepted swap is kept" with scenarios {
 
     retried = set_swaps(ann, path, [wanted])
     expect retried.int_at("swaps.size") == 1 and (saved == before or saved == retried.body)
+  })
+}
+
+// A Tuesday with Hana's relief.
+const devs_tasks = `["glue","desk","stock","rest","finish","glue","glue","finish"]`
+const hanas_tasks = `["desk","finish","finish","desk","desk","rest","inspect","desk"]`
+
+test "samplers and the game's rota follow a swap, and the handbook doesn't" with scenarios {
+  with_server(() => {
+    ann = sign_up("ann")
+    handbook = anonymous().get("/factory")
+    expect ann.get("{new_game(ann)}/rota").json_at("workers") == handbook.json_at("workers")
+
+    path = relieved_game(ann)
+    at_lab = work(ann, path, 7, ["dev", "hana"])
+    expect at_lab.json_at("samples.6.tasks") == devs_tasks
+    expect at_lab.json_at("samples.7.tasks") == hanas_tasks
+    expect at_lab.json_at("samples.6.mg_m3") == "null"
+
+    // Dev's first sample is from the Tuesday before the swap.
+    expect at_lab.json_at("samples.4.tasks") == handbook.json_at("workers.3.hours.tuesday")
+
+    shown = ann.get("{path}/rota")
+    expect shown.json_at("workers.3.hours.tuesday") == devs_tasks
+    expect shown.json_at("workers.7.hours.tuesday") == hanas_tasks
+    expect anonymous().get("/factory").body == handbook.body
+
+    back = work(ann, path, 8)
+    expect is_near(micrograms(back, "samples.6.mg_m3"), 963)
+    expect is_near(micrograms(back, "samples.7.mg_m3"), 651)
+    expect set_swaps(ann, path, relief).status() == 200  // His old result still counts.
+  })
+}
+
+test "once the month is over, the rota shows who was trained on day 20" with scenarios {
+  with_server(() => {
+    ann = sign_up("ann")
+    path = base_game(ann)
+    play_until(ann, path, 17)
+    _ = book(ann, path, "hana", "trimmer")
+    play_until(ann, path, 18)
+    expect book(ann, path, "hana", "router").int_at("courses.1.ready_on_day") == 21
+    play_until(ann, path, 21)
+    expect ann.get("{path}/rota").json_at("workers.7.trained_on") == `["trimmer"]`
   })
 }

@@ -6,9 +6,14 @@ import ./game { Game, Move }
 import ./game_view { GameView }
 import ./refusal
 import ./review { Review }
+import ./rota_view { RotaView }
 
 pub fn air(game: Game) -> AirView {
   AirView(game.controls, game.today() else factory.days_in_month)
+}
+
+pub fn rota(game: Game) -> RotaView {
+  RotaView(game.swaps, game.training, game.today() else factory.days_in_month)
 }
 
 pub fn review(game: Game) -> Review {
