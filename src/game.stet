@@ -22,6 +22,19 @@ pub data Shift {
   sampled: List<Worker>,
   exposures: Exposures,
   swaps: List<Swap> = [],  // Just those that were made on this day.
+  // What the handbook's rota would have given, or none if that's what was worked. It's saved
+  // because the day's controls aren't.
+  exposures_without_swaps: Exposures? = none,
+}
+
+// The same day, had it been worked on the handbook's rota.
+pub fn Shift.without_swaps(self) -> Shift {
+  Shift {
+    sampled: @sampled,
+    exposures: @exposures_without_swaps else @exposures,
+    swaps: [],
+    exposures_without_swaps: none,
+  }
 }
 
 pub type Game {
@@ -149,11 +162,18 @@ pub fn Game.play(edit self, move: Move) {
       if day != today { fail Refusal.wrong_day }
       if sampled.size > max_samplers { fail Refusal.too_many_samplers }
       if Set.of(sampled).size < sampled.size { fail Refusal.sampled_twice }
-      made = @swaps.filter(swap => swap.weekday == rota.weekday_of(today))
-      exposures = exposure.simulate_shift(Conditions(@seed, today), @controls, today, made)
-      @shifts.push(Shift { sampled, exposures, swaps: made })
+      @shifts.push(@work(today, sampled))
     }
   }
+}
+
+fn Game.work(self, day: Day, sampled: List<Worker>) -> Shift {
+  hidden = Conditions(@seed, day)
+  made = @swaps.filter(swap => swap.weekday == rota.weekday_of(day))
+  planned = exposure.simulate_shift(hidden, @controls, day)
+  if made.is_empty() { return Shift { sampled, exposures: planned } }
+  exposures = exposure.simulate_shift(hidden, @controls, day, made)
+  Shift { sampled, exposures, swaps: made, exposures_without_swaps: planned }
 }
 
 // It goes by the samples that the player is shown, so that a refusal can't tell them any more.

@@ -988,3 +988,66 @@ test "once the month is over, the rota shows who was trained on day 20" with sce
     expect ann.get("{path}/rota").json_at("workers.7.trained_on") == `["trimmer"]`
   })
 }
+
+// One of a worker's figures in a review, in µg/m³.
+fn figure_of(review: Reply, worker: Str, name: Str) -> Int {
+  micrograms(review, "{entry_of(review, worker)}.{name}")
+}
+
+fn hours_swapped(review: Reply) -> List<Int> {
+  Worker.all.map(worker => review.int_at("{entry_of(review, worker.name)}.hours_swapped"))
+}
+
+test "relief passes a month that would have failed, and the review shows who paid" with scenarios {
+  with_server(() => {
+    ann = sign_up("ann")
+    (review, base) = (final_review(ann, relieved_game(ann)), final_review(ann, base_game(ann)))
+    expect verdict(review) == "71 70 [] true"
+    expect review.int_at("score_without_swaps") == 60 and base.int_at("score_without_swaps") == 60
+    expect review.json_at("worst_if_nothing_done_mg_m3") == "13.639"
+    expect hours_swapped(review) == [0, 0, 0, 28, 0, 0, 0, 28] and hours_swapped(base) == [0; 8]
+
+    expect is_near(figure_of(review, "dev", "average_mg_m3"), 1_874)
+    expect is_near(figure_of(review, "hana", "average_mg_m3"), 722)
+    expect ["dev", "gus", "hana"].map(
+      name => figure_of(review, name, "average_without_swaps_mg_m3")
+    ) == [2_425, 1_308, 379]
+
+    largest = "{entry_of(review, "hana")}.sources.0"
+    expect review.text_at("{largest}.machine") == "hand_sander"
+    expect review.text_at("{largest}.route") == "close_up"
+    expect is_near(micrograms(review, "{largest}.mg_m3"), 242)
+
+    for name in ["ada", "ben", "cleo", "eli", "fay", "gus"] {
+      expect review.json_at(entry_of(review, name)) == base.json_at(entry_of(base, name))
+    }
+  })
+}
+
+test "clearing the swaps ends them, and leaves the days that were worked" with scenarios {
+  with_server(() => {
+    ann = sign_up("ann")
+    path = relieved_game(ann)
+    _ = work(ann, path, 7, ["dev", "hana"])
+    play_until(ann, path, 16)
+    expect set_swaps(ann, path, []).json_at("swaps") == "[]"
+    kill()
+    start([])
+
+    review = final_review(ann, path)
+    expect verdict(review) == `67 70 ["dev"] false` and micrograms_on(review, "dev", 18) == 3_190
+    expect is_near(figure_of(review, "dev", "average_mg_m3"), 2_061)
+    expect hours_swapped(review) == [0, 0, 0, 18, 0, 0, 0, 18]
+    expect ann.get(path).json_at("samples.6.tasks") == devs_tasks
+    expect ann.get(path).json_at("samples.7.tasks") == hanas_tasks
+
+    late = [
+      set_swaps(ann, path, relief),
+      set_swaps(ann, path, [covering(:dev, :dev, [9])]),
+      book(ann, path, "hana", "router"),
+      book(ann, path, "gus", "router"),
+    ]
+
+    expect late.all(reply => refusal_of(reply) == "409 month_is_over")
+  })
+}

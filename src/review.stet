@@ -7,9 +7,11 @@ import ./factory { Machine, Space }
 import ./game { Month, Shift }
 import ./rota { Worker }
 import ./score { Score, month_average, was_over_in_last_week }
+import ./swaps
 
 pub data Review {
   score: Int,
+  score_without_swaps: Int,
   passed: Bool,
   pass_mark: Int,
   over_limit_in_last_week: List<Worker>,
@@ -29,6 +31,8 @@ pub data MachineReview { machine: Machine, percent_of_usual_dust: Int }
 pub data WorkerReview {
   worker: Worker,
   average_mg_m3: Milligrams,
+  average_without_swaps_mg_m3: Milligrams,
+  hours_swapped: Int,
   days_over_limit: Int,
   days_sampled: Int,
   percent_of_usual_closeness: Int,
@@ -70,11 +74,13 @@ pub fn Review.new(month: Month) -> Review {
   }
 
   scored = Score(month.shifts)
+  unswapped = Score(month.shifts.map(shift => shift.without_swaps()))
   over_limit_in_last_week = score.over_limit_in_last_week(month.shifts)
   hidden = Conditions(month.seed, 1)
-  workers = Worker.all.map(worker => review_worker(worker, month.shifts, scored, hidden))
+  workers = Worker.all.map(worker => review_worker(worker, month.shifts, scored, unswapped, hidden))
   Review {
     score: scored.points,
+    score_without_swaps: unswapped.points,
     passed: month.terms.are_met(scored.points, over_limit_in_last_week),
     pass_mark: month.terms.pass_mark,
     over_limit_in_last_week,
@@ -105,7 +111,7 @@ fn highest_average(scored: Score) -> Milligrams {
   Milligrams.units(scored.averages[Int(scored.worst)])
 }
 
-// The same month, with no hoods, no fans and every door shut.
+// The same month, with no hoods, no fans, no swaps and every door shut.
 fn untouched_month(seed: Seed) -> List<Shift> {
   List.filled_by(factory.days_in_month, at => {
     day = at + 1
@@ -120,6 +126,7 @@ fn review_worker(
   worker: Worker,
   shifts: [Shift],
   scored: Score,
+  unswapped: Score,
   hidden: Conditions,
 ) -> WorkerReview {
   proved require scored.averages[Int(worker)] == month_average(shifts, worker)
@@ -131,6 +138,8 @@ fn review_worker(
   WorkerReview {
     worker,
     average_mg_m3: average,
+    average_without_swaps_mg_m3: Milligrams.units(unswapped.averages[Int(worker)]),
+    hours_swapped: shifts.sum(shift => swaps.hours_for(shift.swaps, worker)),
     days_over_limit: daily.count(level => level > score.exposure_limit),
     days_sampled: shifts.count(shift => shift.sampled.has(worker)),
     percent_of_usual_closeness: hidden.closeness_of(worker),

@@ -1,5 +1,6 @@
 import ./game { Game }
 import ./plans { Plan }
+import ./swaps { Swap }
 import ./terms { Terms }
 
 // Plays a month with one plan, and a sampler on everyone in turn.
@@ -127,4 +128,41 @@ test "whatever was done, the review compares it with the same month left alone" 
     (review_of(finished_game(seed, Plan {})), review_of(finished_game(seed, plans.fitted())))
   expect fitted.worst_if_nothing_done_mg_m3 == idle.worst_mg_m3
   expect fitted.worst_mg_m3 < idle.worst_mg_m3
+}
+
+// Plays a month in which the doors change every day, and the swaps are made from day 3.
+fn restless_month(wanted: List<Swap>) -> Review {
+  var played = Game(7)
+  while played.today() is some(day) {
+    played.play(:prop_doors(factory.Door.all.filter(door => (Int(door) + day) % 3 == 0)))
+    if day == 3 { played.play(:set_swaps(wanted)) }
+    if day == 9 { played.play(:buy_hood(:rip_saw, :booth)) }
+    played.play(:work_shift(day, [:ada]))
+  }
+
+  review_of(played)
+}
+
+test "the figures without swaps are those of the same month, played without them" {
+  // Ada and Gus are both on the saw in Monday's second hour, which still counts as swapped.
+  swapped = restless_month([
+    Swap { weekday: :monday, hours: [1, 2], worker: :ada, cover: :gus },
+    Swap { weekday: :friday, hours: [1], worker: :ada, cover: :gus },
+    Swap { weekday: :friday, hours: [3], worker: :ada, cover: :hana },
+  ])
+
+  plain = restless_month([])
+  expect swapped.score_without_swaps == plain.score and plain.score_without_swaps == plain.score
+  expect swapped.worst_if_nothing_done_mg_m3 == plain.worst_if_nothing_done_mg_m3
+  for reviewed in swapped.workers {
+    average = plain.workers.first_where(it => it.worker == reviewed.worker)?.average_mg_m3
+    expect reviewed.average_without_swaps_mg_m3 == average
+    expect (reviewed.average_mg_m3 == average) == (reviewed.hours_swapped == 0)
+    expect reviewed.hours_swapped == match reviewed.worker {
+      :ada => 14
+      :gus => 10
+      :hana => 4
+      else => 0
+    }
+  }
 }

@@ -30,6 +30,10 @@ pub fn tasks_with(swaps: [Swap], person: Worker, weekday: Weekday) -> [Task; hou
   )
 }
 
+pub fn hours_for(swaps: [Swap], person: Worker) -> Int {
+  swaps.sum(swap => if swap.involves(person) { swap.hours.size } else { 0 })
+}
+
 // Whether each swap has two people, and hours of the shift in which neither has a break or another
 // swap, and no weekday has more than four hours of them.
 pub spec fn fit(swaps: [Swap]) -> Bool {
