@@ -9,7 +9,7 @@ import ./refusal { Refusal }
 import ./rota { Task, Worker, hours_in_shift }
 import ./swaps { Swap }
 import ./terms { Terms }
-import ./training { Training }
+import ./training { Course, Training }
 
 pub const max_samplers = 3
 pub const lab_days = 2
@@ -59,6 +59,7 @@ pub Game is Equal
 pub fn Game.new(seed: Seed) -> Game {
   claim result.seed == seed and result.shifts.is_empty() and result.controls == Controls()
   claim result.terms is :score_and_last_week
+  claim result.swaps.is_empty() and result.training.courses.is_empty()
 
   Game { seed, controls: Controls(), shifts: [], terms: terms.for_new_games }
 }
@@ -132,16 +133,31 @@ pub fn Game.play(edit self, move: Move) {
     every door: Door { @controls.propped.has(door) == doors.has(door) }
   }
 
+  claim if succeeds and move is :set_swaps(wanted) { @swaps == wanted }
+  spec booked = old @training.courses
+  claim if succeeds and move is :book_course(worker, machine) {
+    if (old @training).needs_course(worker, machine) {
+      @training.courses == booked + [Course { worker, machine, ready_on_day: @shifts.size + 4 }]
+    } else {
+      @training.courses == booked
+    }
+  }
+
   claim move is :buy_hood(_, _) or identical(@controls.hoods, before.hoods)
   claim move is :set_fans(_) or @controls.fans == before.fans
   claim move is :prop_doors(_) or identical(@controls.propped, before.propped)
+  claim move is :set_swaps(_) or @swaps == old @swaps
+  claim move is :book_course(_, _) or @training.courses == booked
   claim move is :work_shift(_, _) or @shifts == old @shifts
 
-  // A shift is worked once, with that day's conditions and the controls as they stand.
+  // A shift is worked once, with that day's conditions, and the controls and swaps as they stand.
   claim if succeeds and move is :work_shift(day, sampled) {
     day == (old @shifts).size + 1
       and @shifts.size == day
       and @shifts[day - 1].sampled == sampled
+      and @shifts[day - 1].swaps == @swaps.filter(swap => swap.weekday == rota.weekday_of(day))
+      and @shifts[day - 1].without_swaps().exposures
+        == exposure.simulate_shift(Conditions(old @seed, day), before, day, [])
       and @shifts[day - 1].exposures
         == exposure.simulate_shift(Conditions(old @seed, day), before, day, @shifts[day - 1].swaps)
   }
@@ -178,6 +194,8 @@ fn Game.work(self, day: Day, sampled: List<Worker>) -> Shift {
 
 // It goes by the samples that the player is shown, so that a refusal can't tell them any more.
 fn Game.has_evidence_for(self, worker: Worker) -> Bool {
+  claim if @shifts.size < 20 { result == has_high_result(@shifts, worker) }
+
   @samples()
     .any(sample => sample.worker == worker and sample.level is some(level) and level > action_level)
 }
@@ -224,23 +242,25 @@ pub fn Game.samples(self) -> List<Sample> {
 spec fn is_true_report(sample: Sample, shifts: [Shift]) -> Bool {
   shift = shifts.get(sample.day - 1) else return false
   is_due = shifts.size > sample.day or shifts.size == 20
-  shift.sampled.has(sample.worker) and match sample.level {
+  done = swaps.tasks_with(shift.swaps, sample.worker, rota.weekday_of(sample.day))
+  shift.sampled.has(sample.worker) and sample.tasks == done and match sample.level {
     some(level) =>
       is_due and level == shift.exposures[Int(sample.worker)].intakes.sum(it => it.level)
     none => not is_due
   }
 }
 
-spec data Report { day: Int, worker: Worker, level: Int? }
+spec data Report { day: Int, worker: Worker, tasks: [Task; 8], level: Int? }
 
 // What the lab says of the first days' samples, in the order in which they were taken.
 spec fn reports(shifts: [Shift], days: Int) -> [Report] {
-  if days <= 0 or days > shifts.size { return [] }
+  if days <= 0 or days > shifts.size or days > 20 { return [] }
   shift = shifts[days - 1]
   is_due = shifts.size > days or shifts.size == 20
   reports(shifts, days - 1) + shift.sampled.map(worker => {
     level = shift.exposures[Int(worker)].intakes.sum(it => it.level)
-    Report { day: days, worker, level: if is_due { some(level) } else { none } }
+    tasks = swaps.tasks_with(shift.swaps, worker, rota.weekday_of(days))
+    Report { day: days, worker, tasks, level: if is_due { some(level) } else { none } }
   })
 }
 
@@ -248,6 +268,7 @@ spec fn are_reported(samples: [Sample], reported: [Report]) -> Bool {
   samples.size == reported.size and every at, sample in samples {
     sample.day == reported[at].day
       and sample.worker == reported[at].worker
+      and sample.tasks == reported[at].tasks
       and sample.level == reported[at].level
   }
 }
@@ -264,11 +285,16 @@ pub fn Game.reveal(self) -> Month? {
   if @today() is none { Month { seed: @seed, terms: @terms, shifts: @shifts } } else { none }
 }
 
-// Whether two games have the same controls, and had samplers on the same people each day.
+// Whether two games have the same controls, swaps and courses, and had the same swaps and samplers
+// on each day.
 pub spec fn Game.was_played_like(self, other: Game) -> Bool {
   identical(@controls, other.controls)
+    and @swaps == other.swaps
+    and @training.courses == other.training.courses
     and @shifts.size == other.shifts.size
-    and every at, shift in @shifts { shift.sampled == other.shifts[at].sampled }
+    and every at, shift in @shifts {
+      shift.sampled == other.shifts[at].sampled and shift.swaps == other.shifts[at].swaps
+    }
 }
 
 // Whether the samples that are back from the lab have the same results in another game. It says

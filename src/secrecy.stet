@@ -34,14 +34,15 @@ pub fn view_shows_only_results(id: Str, a: Game, b: Game) -> ProofOnly<Bool> fai
   proof_only(identical(first, second))
 }
 
-// Until the month is over, the list, the air view and the review's refusal show nothing at all.
+// Until the month is over, the list, the air view, the rota and the review's refusal show nothing
+// at all.
 pub fn other_views_give_no_hint(id: Str, a: Game, b: Game) -> ProofOnly<Bool> fails nothing {
   proved require a.was_played_like(b) and a.today() is not none
 
   claim result
 
-  first = (GameSummary(id, a), replies.air(a), review_outcome(a))
-  second = (GameSummary(id, b), replies.air(b), review_outcome(b))
+  first = (GameSummary(id, a), replies.air(a), replies.rota(a), review_outcome(a))
+  second = (GameSummary(id, b), replies.air(b), replies.rota(b), review_outcome(b))
   proof_only(identical(first, second))
 }
 
@@ -51,8 +52,13 @@ pub fn move_gives_no_hint(id: Str, edit a: Game, edit b: Game, move: Move) -> Pr
     fails nothing {
   proved require a.was_played_like(b)
 
+  // Swaps are the only move that depends on exposure, and only on the results that are already
+  // back.
+  proved require if move is :set_swaps(_) { a.has_results_like(b) }
+
   claim result
 
+  proof if a.has_results_like(b) { game.samples_are_alike(a, b) }
   first = move_outcome(id, edit a, move)
   second = move_outcome(id, edit b, move)
   proof if a.has_results_like(b) { game.samples_are_alike(a, b) }

@@ -37,17 +37,22 @@ pub fn hours_for(swaps: [Swap], person: Worker) -> Int {
 // Whether each swap has two people, and hours of the shift in which neither has a break or another
 // swap, and no weekday has more than four hours of them.
 pub spec fn fit(swaps: [Swap]) -> Bool {
-  (every weekday: Weekday {
-    swaps.sum(swap => if swap.weekday == weekday { swap.hours.size } else { 0 }) <= 4
-  })
-    and every swap in swaps {
-      swap.worker != swap.cover and swap.hours.size > 0 and every number in swap.hours {
-        1 <= number <= 8
-          and swap.hours.count(other => other == number) == 1
-          and is_free(swaps, swap.worker, swap.weekday, number - 1)
-          and is_free(swaps, swap.cover, swap.weekday, number - 1)
-      }
-    }
+  (every weekday: Weekday { hours_on(swaps, weekday) <= 4 }) and every swap in swaps {
+    swap.worker != swap.cover
+      and swap.hours.size > 0
+      and every number in swap.hours { hour_fits(swaps, swap, number) }
+  }
+}
+
+spec fn hour_fits(swaps: [Swap], swap: Swap, number: Int) -> Bool {
+  1 <= number <= 8
+    and swap.hours.count(other => other == number) == 1
+    and is_free(swaps, swap.worker, swap.weekday, number - 1)
+    and is_free(swaps, swap.cover, swap.weekday, number - 1)
+}
+
+spec fn hours_on(swaps: [Swap], weekday: Weekday) -> Int {
+  swaps.sum(swap => if swap.weekday == weekday { swap.hours.size } else { 0 })
 }
 
 spec fn is_free(swaps: [Swap], person: Worker, weekday: Weekday, hour: Hour) -> Bool {
@@ -58,25 +63,35 @@ spec fn is_free(swaps: [Swap], person: Worker, weekday: Weekday, hour: Hour) -> 
 // Fails unless the swaps fit the rota and each other. Whether they're called for, and whether
 // people are trained for them, depends on the game.
 pub fn check_fit(swaps: [Swap]) {
+  claim succeeds == fit(swaps)
+
   // These two come first, so that the lists are short by the time that their items are compared.
   if swaps.any(swap => swap.hours.is_empty()) { fail Refusal.bad_hours }
-  for weekday in Weekday.all {
+  for at, weekday in Weekday.all {
+    invariant every done: Weekday {
+      if Int(done) < at { hours_on(swaps, done) <= 4 }
+    }
+
     total = swaps.sum(swap => if swap.weekday == weekday { swap.hours.size } else { 0 })
     if total > max_swap_hours { fail Refusal.too_many_hours }
   }
 
   for swap in swaps {
     if swap.worker == swap.cover { fail Refusal.own_cover }
-    for number in swap.hours {
-      if not 1 <= number <= hours_in_shift { fail Refusal.bad_hours }
-      if swap.hours.count(other => other == number) > 1 { fail Refusal.bad_hours }
-      hour = number - 1
-      for person in [swap.worker, swap.cover] {
-        if rota.tasks_of(person, swap.weekday)[hour] is :rest { fail Refusal.on_break }
-        if swaps.count(other => other.moves(person, swap.weekday, hour)) > 1 {
-          fail Refusal.swapped_twice
-        }
-      }
+    for number in swap.hours { check_hour(swaps, swap, number) }
+  }
+}
+
+fn check_hour(swaps: [Swap], swap: Swap, number: Int) {
+  claim succeeds == hour_fits(swaps, swap, number)
+
+  if not 1 <= number <= hours_in_shift { fail Refusal.bad_hours }
+  if swap.hours.count(other => other == number) != 1 { fail Refusal.bad_hours }
+  hour = number - 1
+  for person in [swap.worker, swap.cover] {
+    if rota.tasks_of(person, swap.weekday)[hour] is :rest { fail Refusal.on_break }
+    if swaps.count(other => other.moves(person, swap.weekday, hour)) > 1 {
+      fail Refusal.swapped_twice
     }
   }
 }

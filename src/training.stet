@@ -60,6 +60,13 @@ pub spec fn Training.can_book(self, worker: Worker, machine: Machine) -> Bool {
 // Booking someone who's already trained or booked changes nothing, so a request can be repeated
 // safely.
 pub fn Training.book(edit self, worker: Worker, machine: Machine, today: Day) {
+  claim succeeds == (old self).can_book(worker, machine)
+  claim if succeeds and (old self).needs_course(worker, machine) {
+    @courses == old @courses + [Course { worker, machine, ready_on_day: today + 3 }]
+  } else {
+    @courses == old @courses
+  }
+
   is_booked = @courses.any(course => course.worker == worker and course.machine == machine)
   if is_booked or starts_trained(worker, machine) { return }
   if @courses.size == max_courses { fail Refusal.no_course_left }
