@@ -35,7 +35,6 @@ pub type Exposures = [Exposure; 8]
 // hour.
 pub data Plume { machine: Machine, escaped: [Size; hours_in_shift], haze: Haze }
 
-// Swaps move people and never work, so they have no part in the plumes.
 pub fn simulate_shift(
   conditions: Conditions,
   controls: Controls,
@@ -56,25 +55,40 @@ pub fn simulate_shift(
     }
   }
 
+  // Swaps reach a worker only through that worker's own tasks.
+  claim every worker: Worker {
+    spec tasks = tasks_with(swaps, worker, rota.weekday_of(day))
+    result[Int(worker)]
+      == exposure_to(plumes_on(day, conditions, controls), tasks, conditions.closeness_of(worker))
+  }
+
   weekday = rota.weekday_of(day)
-  ventilated = ventilation.ventilate(controls, factory.wind_on(day))
-  plumes = Machine.all.map(machine => plume_of(machine, conditions, ventilated, weekday))
+  plumes = plumes_on(day, conditions, controls)
   var exposures = [Exposure { intakes: [] }; 8]
   for at, worker in Worker.all {
     invariant every done in Worker.all[..at] {
       done_tasks = tasks_with(swaps, done, weekday)
       has_met(exposures[Int(done)], plumes, done_tasks, conditions.closeness_of(done))
+        and exposures[Int(done)] == exposure_to(plumes, done_tasks, conditions.closeness_of(done))
     }
 
     (tasks, closeness) = (tasks_with(swaps, worker, weekday), conditions.closeness_of(worker))
     exposures[at] = exposure_to(plumes, tasks, closeness)
   }
 
-  prove every machine: Machine {
-    plumes[Int(machine)] == plume_of(machine, conditions, ventilated, weekday)
+  exposures
+}
+
+// Swaps move people and never work, so they have no part in this.
+fn plumes_on(day: Day, conditions: Conditions, controls: Controls) -> List<Plume> {
+  claim result.size == 6 and every at, plume in result { Int(plume.machine) == at }
+  claim every machine: Machine {
+    spec days_air = ventilation.ventilate(controls, factory.wind_on(day))
+    result[Int(machine)] == plume_of(machine, conditions, days_air, rota.weekday_of(day))
   }
 
-  exposures
+  ventilated = ventilation.ventilate(controls, factory.wind_on(day))
+  Machine.all.map(machine => plume_of(machine, conditions, ventilated, rota.weekday_of(day)))
 }
 
 // `plumes` has one for each Machine, at its position.
@@ -209,4 +223,25 @@ pub proof fn only_what_was_met(a: Plume, b: Plume, tasks: [Task; hours_in_shift]
   }
 
   claim breathe(a, tasks, closeness) == breathe(b, tasks, closeness)
+}
+
+// Whoever isn't swapped that day breathes just what they would have.
+pub proof fn others_breathe_the_same(
+  conditions: Conditions,
+  controls: Controls,
+  day: Day,
+  swaps: [Swap],
+  worker: Worker,
+) {
+  require every swap in swaps {
+    swap.weekday != rota.weekday_of(day) or worker != swap.worker and worker != swap.cover
+  }
+
+  claim if simulate_shift(conditions, controls, day, swaps) returns swapped
+      and simulate_shift(conditions, controls, day, []) returns planned {
+    swapped[Int(worker)] == planned[Int(worker)]
+  }
+
+  weekday = rota.weekday_of(day)
+  prove tasks_with(swaps, worker, weekday) == tasks_with([], worker, weekday)
 }

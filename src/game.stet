@@ -6,7 +6,7 @@ import ./controls { Controls, Fan, Hood }
 import ./exposure { Exposures }
 import ./factory { Day, Door, Machine, days_in_month }
 import ./refusal { Refusal }
-import ./rota { Task, Worker, hours_in_shift }
+import ./rota { Hour, Task, Worker, hours_in_shift }
 import ./swaps { Swap }
 import ./terms { Terms }
 import ./training { Course, Training }
@@ -53,15 +53,25 @@ pub type Game {
     @shifts.size >= (old @shifts).size and @shifts[..(old @shifts).size] == old @shifts
   }
 
+  claim every method {
+    if (old self).has_safe_swaps() { @has_safe_swaps() }
+  }
+
 pub Game is store.Row
 pub Game is Equal
 
 pub fn Game.new(seed: Seed) -> Game {
   claim result.seed == seed and result.shifts.is_empty() and result.controls == Controls()
   claim result.terms is :score_and_last_week
-  claim result.swaps.is_empty() and result.training.courses.is_empty()
+  claim result.swaps.is_empty() and result.training.courses.is_empty() and result.has_safe_swaps()
 
   Game { seed, controls: Controls(), shifts: [], terms: terms.for_new_games }
+}
+
+// Whether the swaps fit the rota, and everyone in them is trained by today. It's not a claim on the
+// type, since that would be tested as a game is read, and retuning the rota could then lose games.
+spec fn Game.has_safe_swaps(self) -> Bool {
+  swaps.fit(@swaps) and every swap in @swaps { @training.allows(swap, @shifts.size + 1) }
 }
 
 // The day whose shift is next, or none once the month is over.
@@ -95,7 +105,7 @@ spec fn Game.allows(self, move: Move) -> Bool {
     :set_fans(fans) => controls.can_place(fans)
     :prop_doors(_) => true
     :set_swaps(wanted) => swaps.fit(wanted) and every swap in wanted {
-      has_high_result(@shifts, swap.worker) and @training.covers_swap(swap, @shifts.size + 1)
+      has_high_result(@shifts, swap.worker) and @training.allows(swap, @shifts.size + 1)
     }
     :book_course(worker, machine) => @training.can_book(worker, machine)
     :work_shift(day, sampled) => day == @shifts.size + 1
@@ -324,4 +334,35 @@ proof fn reports_are_alike(a: Game, b: Game, days: Size) {
   claim reports(a.shifts, days) == reports(b.shifts, days)
 
   if days > 0 { reports_are_alike(a, b, days - 1) }
+}
+
+// On a shift that's worked, nobody is at a machine untrained, and everyone has their usual break.
+pub fn shift_is_safe(
+  edit game: Game,
+  day: Day,
+  sampled: List<Worker>,
+  worker: Worker,
+  hour: Hour,
+) -> ProofOnly<Bool> {
+  proved require game.has_safe_swaps()
+
+  claim if succeeds { result }
+
+  weekday = rota.weekday_of(day)
+  proof swaps.only_the_weekday_counts(game.swaps, worker, weekday)
+  proof swaps.breaks_stay(game.swaps, worker, weekday, hour)
+  proof training.nobody_is_untrained(
+    game.training,
+    game.swaps,
+    game.shifts.size + 1,
+    worker,
+    weekday,
+    hour,
+  )
+  game.play(:work_shift(day, sampled))
+  done = swaps.tasks_with(game.shifts[day - 1].swaps, worker, weekday)[hour]
+  proof_only(
+    (done is :rest) == (rota.tasks_of(worker, weekday)[hour] is :rest)
+      and if done.machine is some(machine) { game.training.is_trained(worker, machine, day) }
+  )
 }

@@ -95,3 +95,98 @@ fn check_hour(swaps: [Swap], swap: Swap, number: Int) {
     }
   }
 }
+
+// In a swap's hours, each of the two does the task that the handbook gives the other.
+pub proof fn tasks_are_traded(swaps: [Swap], swap: Swap, hour: Hour) {
+  require fit(swaps) and swaps.has(swap) and swap.hours.has(hour + 1)
+
+  spec weekday = swap.weekday
+  claim tasks_with(swaps, swap.worker, weekday)[hour] == rota.tasks_of(swap.cover, weekday)[hour]
+  claim tasks_with(swaps, swap.cover, weekday)[hour] == rota.tasks_of(swap.worker, weekday)[hour]
+
+  places_are_traded(swaps, swap, hour)
+}
+
+proof fn places_are_traded(swaps: [Swap], swap: Swap, hour: Hour) {
+  require fit(swaps) and swaps.has(swap) and swap.hours.has(hour + 1)
+
+  claim place_of(swaps, swap.worker, swap.weekday, hour) == swap.cover
+  claim place_of(swaps, swap.cover, swap.weekday, hour) == swap.worker
+
+  prove hour_fits(swaps, swap, hour + 1)
+}
+
+// At any other time, everyone does their own.
+pub proof fn other_tasks_stay(swaps: [Swap], person: Worker, weekday: Weekday, hour: Hour) {
+  require every swap in swaps {
+    swap.weekday != weekday
+      or not swap.hours.has(hour + 1)
+      or person != swap.worker and person != swap.cover
+  }
+
+  claim tasks_with(swaps, person, weekday)[hour] == rota.tasks_of(person, weekday)[hour]
+}
+
+proof fn places_go_in_pairs(swaps: [Swap], person: Worker, weekday: Weekday, hour: Hour) {
+  require fit(swaps)
+
+  claim place_of(swaps, place_of(swaps, person, weekday, hour), weekday, hour) == person
+
+  if swaps.first_where(swap => swap.moves(person, weekday, hour)) is some(swap) {
+    places_are_traded(swaps, swap, hour)
+  }
+}
+
+// Swaps move people, never work: in every hour, each task is done by as many people as before.
+pub proof fn work_stays(swaps: [Swap], weekday: Weekday, hour: Hour, task: Task) {
+  require fit(swaps)
+
+  spec planned = Worker.all.map(person => rota.tasks_of(person, weekday)[hour])
+  spec done = Worker.all.map(person => tasks_with(swaps, person, weekday)[hour])
+  claim done.count(it => it == task) == planned.count(it => it == task)
+
+  places = Worker.all.map(person => Int(place_of(swaps, person, weekday, hour)))
+  prove every at in 0..8 { places[places[at]] == at } by {
+    places_go_in_pairs(swaps, Worker.all[at], weekday, hour)
+  }
+
+  pairs_keep_the_count(planned, done, places, task, 8)
+}
+
+// Undoes the pairs one at a time. Those from `end` on have been undone already.
+proof fn pairs_keep_the_count(planned: [Task], done: [Task], places: [Int], task: Task, end: Size) {
+  require end <= 8 and planned.size == 8 and done.size == 8 and places.size == 8
+  require every at in 0..8 { 0 <= places[at] < 8 and places[places[at]] == at }
+  require every at in 0..8 {
+    done[at] == planned[if at < end and places[at] < end { places[at] } else { at }]
+  }
+
+  claim done.count(it => it == task) == planned.count(it => it == task)
+
+  if end == 0 {
+    prove done == planned
+    return
+  }
+
+  (last, other) = (end - 1, min(places[end - 1], end - 1))
+  undone = done.with_item_at(last, done[other]).with_item_at(other, done[last])
+  pairs_keep_the_count(planned, undone, places, task, last)
+}
+
+// Everyone rests in just the hour that the handbook gives them.
+pub proof fn breaks_stay(swaps: [Swap], person: Worker, weekday: Weekday, hour: Hour) {
+  require fit(swaps)
+
+  claim (tasks_with(swaps, person, weekday)[hour] is :rest)
+    == (rota.tasks_of(person, weekday)[hour] is :rest)
+
+  if swaps.first_where(swap => swap.moves(person, weekday, hour)) is some(swap) {
+    prove hour_fits(swaps, swap, hour + 1)
+  }
+}
+
+// So a shift need only keep its own weekday's swaps.
+pub proof fn only_the_weekday_counts(swaps: [Swap], person: Worker, weekday: Weekday) {
+  claim tasks_with(swaps.filter(swap => swap.weekday == weekday), person, weekday)
+    == tasks_with(swaps, person, weekday)
+}

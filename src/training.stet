@@ -3,8 +3,8 @@ import json { Json }
 import server/store
 import ./factory { Day, Machine }
 import ./refusal { Refusal }
-import ./rota { Task, Weekday, Worker }
-import ./swaps { Swap }
+import ./rota { Hour, Task, Weekday, Worker }
+import ./swaps { Swap, tasks_with }
 
 pub const max_courses = 2
 pub const course_days = 3
@@ -25,7 +25,21 @@ fn starts_trained(worker: Worker, machine: Machine) -> Bool {
   Weekday.all.any(weekday => rota.tasks_of(worker, weekday).any(task => task.machine == machine))
 }
 
+spec fn is_in_own_week(worker: Worker, machine: Machine) -> Bool {
+  any weekday: Weekday {
+    any task in rota.tasks_of(worker, weekday) { task.machine == machine }
+  }
+}
+
+pub spec fn Training.is_trained(self, worker: Worker, machine: Machine, day: Int) -> Bool {
+  is_in_own_week(worker, machine) or any course in @courses {
+    course.worker == worker and course.machine == machine and day >= course.ready_on_day
+  }
+}
+
 pub fn Training.covers(self, worker: Worker, machine: Machine, day: Int) -> Bool {
+  claim result == @is_trained(worker, machine, day)
+
   starts_trained(worker, machine) or @courses.any(course => {
     course.worker == worker and course.machine == machine and course.ready_on_day <= day
   })
@@ -37,8 +51,23 @@ fn Training.covers_task(self, worker: Worker, task: Task, day: Int) -> Bool {
   @covers(worker, machine, day)
 }
 
+spec fn Training.is_trained_for(self, worker: Worker, task: Task, day: Int) -> Bool {
+  if task.machine is some(machine) { @is_trained(worker, machine, day) } else { true }
+}
+
 // Whether each of the two is trained for what they take over from the other.
+pub spec fn Training.allows(self, swap: Swap, day: Int) -> Bool {
+  every hour in 0..8 {
+    if swap.hours.has(hour + 1) {
+      @is_trained_for(swap.worker, rota.tasks_of(swap.cover, swap.weekday)[hour], day)
+        and @is_trained_for(swap.cover, rota.tasks_of(swap.worker, swap.weekday)[hour], day)
+    }
+  }
+}
+
 pub fn Training.covers_swap(self, swap: Swap, day: Int) -> Bool {
+  claim result == @allows(swap, day)
+
   rota.hours.all(hour => {
     if not swap.hours.has(hour + 1) { return true }
     @covers_task(swap.worker, rota.tasks_of(swap.cover, swap.weekday)[hour], day)
@@ -48,9 +77,8 @@ pub fn Training.covers_swap(self, swap: Swap, day: Int) -> Bool {
 
 // Whether a worker neither starts out trained on a machine, nor is booked on it.
 pub spec fn Training.needs_course(self, worker: Worker, machine: Machine) -> Bool {
-  (every weekday: Weekday {
-    every task in rota.tasks_of(worker, weekday) { task.machine != machine }
-  }) and every course in @courses { course.worker != worker or course.machine != machine }
+  not is_in_own_week(worker, machine)
+    and every course in @courses { course.worker != worker or course.machine != machine }
 }
 
 pub spec fn Training.can_book(self, worker: Worker, machine: Machine) -> Bool {
@@ -71,4 +99,19 @@ pub fn Training.book(edit self, worker: Worker, machine: Machine, today: Day) {
   if is_booked or starts_trained(worker, machine) { return }
   if @courses.size == max_courses { fail Refusal.no_course_left }
   @courses.push(Course { worker, machine, ready_on_day: today + course_days })
+}
+
+pub proof fn nobody_is_untrained(
+  training: Training,
+  swaps: [Swap],
+  day: Int,
+  worker: Worker,
+  weekday: Weekday,
+  hour: Hour,
+) {
+  require every swap in swaps { training.allows(swap, day) }
+
+  claim if tasks_with(swaps, worker, weekday)[hour].machine is some(machine) {
+    training.is_trained(worker, machine, day)
+  }
 }
