@@ -44,6 +44,7 @@ pub data Source { machine: Machine, made_in: Space, route: Route, mg_m3: Milligr
 
 pub fn Review.new(month: Month) -> Review {
   claim result.score == Score(month.shifts).points
+  claim result.score_without_swaps == Score(without_swaps(month.shifts)).points
   claim match month.terms {
     :score_alone => result.pass_mark == 50
       and result.passed == (result.score >= 50)
@@ -73,11 +74,15 @@ pub fn Review.new(month: Month) -> Review {
     }
   }
 
+  claim every reviewed in result.workers {
+    reviewed.average_without_swaps_mg_m3.units
+      == average_without_swaps(month.shifts, reviewed.worker)
+  }
+
   scored = Score(month.shifts)
-  unswapped = Score(month.shifts.map(shift => shift.without_swaps()))
+  unswapped = Score(without_swaps(month.shifts))
   over_limit_in_last_week = score.over_limit_in_last_week(month.shifts)
   hidden = Conditions(month.seed, 1)
-  workers = Worker.all.map(worker => review_worker(worker, month.shifts, scored, unswapped, hidden))
   Review {
     score: scored.points,
     score_without_swaps: unswapped.points,
@@ -92,7 +97,7 @@ pub fn Review.new(month: Month) -> Review {
     machines: Machine.all.map(machine => {
       MachineReview { machine, percent_of_usual_dust: hidden.dustiness_of(machine) }
     }),
-    workers: workers.sorted_by(reviewed => -reviewed.average_mg_m3.units),
+    workers: review_workers(month.shifts, scored, unswapped, hidden),
   }
 }
 
@@ -105,6 +110,21 @@ spec fn is_true_review(reviewed: WorkerReview, shifts: [Shift]) -> Bool {
       reviewed.daily_mg_m3[at].units
         == shift.exposures[Int(reviewed.worker)].intakes.sum(it => it.level)
     }
+}
+
+spec fn average_without_swaps(shifts: [Shift], worker: Worker) -> Int {
+  shifts.sum(shift => {
+    (shift.exposures_without_swaps else shift.exposures)[Int(worker)].intakes.sum(it => it.level)
+  }) / 20
+}
+
+fn without_swaps(shifts: [Shift]) -> List<Shift> {
+  claim result.size == shifts.size
+  claim every worker: Worker {
+    month_average(result, worker) == average_without_swaps(shifts, worker)
+  }
+
+  shifts.map(shift => shift.without_swaps())
 }
 
 fn highest_average(scored: Score) -> Milligrams {
@@ -122,6 +142,34 @@ fn untouched_month(seed: Seed) -> List<Shift> {
   })
 }
 
+fn review_workers(
+  shifts: [Shift],
+  scored: Score,
+  unswapped: Score,
+  hidden: Conditions,
+) -> List<WorkerReview> {
+  proved require every worker: Worker {
+    scored.averages[Int(worker)] == month_average(shifts, worker)
+  }
+
+  claim result.size == 8 and every worker: Worker {
+    any reviewed in result {
+      reviewed.worker == worker and is_true_review(reviewed, shifts)
+    }
+  }
+
+  claim every reviewed in result {
+    reviewed.average_without_swaps_mg_m3.units == unswapped.averages[Int(reviewed.worker)]
+  }
+
+  workers = Worker.all.map(worker => review_worker(worker, shifts, scored, unswapped, hidden))
+  prove every worker: Worker {
+    workers[Int(worker)].worker == worker and is_true_review(workers[Int(worker)], shifts)
+  }
+
+  workers.sorted_by(reviewed => -reviewed.average_mg_m3.units)
+}
+
 fn review_worker(
   worker: Worker,
   shifts: [Shift],
@@ -132,6 +180,7 @@ fn review_worker(
   proved require scored.averages[Int(worker)] == month_average(shifts, worker)
 
   claim result.worker == worker and is_true_review(result, shifts)
+  claim result.average_without_swaps_mg_m3.units == unswapped.averages[Int(worker)]
 
   daily = shifts.map(shift => shift.exposures[Int(worker)].level())
   average = Milligrams.units(scored.averages[Int(worker)])
