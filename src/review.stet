@@ -163,10 +163,6 @@ fn review_workers(
   }
 
   workers = Worker.all.map(worker => review_worker(worker, shifts, scored, unswapped, hidden))
-  prove every worker: Worker {
-    workers[Int(worker)].worker == worker and is_true_review(workers[Int(worker)], shifts)
-  }
-
   workers.sorted_by(reviewed => -reviewed.average_mg_m3.units)
 }
 

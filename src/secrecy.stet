@@ -63,6 +63,10 @@ pub fn move_gives_no_hint(id: Str, edit a: Game, edit b: Game, move: Move) -> Pr
   second = move_outcome(id, edit b, move)
   proof if a.has_results_like(b) { game.samples_are_alike(a, b) }
   was_refused = first is :refused(_) or second is :refused(_)
+
+  // These two steps only make the proof quicker.
+  prove (first is :refused(_)) == (second is :refused(_))
+  prove a.was_played_like(b)
   proof_only(
     a.was_played_like(b) and if was_refused or a.has_results_like(b) { identical(first, second) }
   )

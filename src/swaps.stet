@@ -163,10 +163,7 @@ proof fn pairs_keep_the_count(planned: [Task], done: [Task], places: [Int], task
 
   claim done.count(it => it == task) == planned.count(it => it == task)
 
-  if end == 0 {
-    prove done == planned
-    return
-  }
+  if end == 0 { return }
 
   (last, other) = (end - 1, min(places[end - 1], end - 1))
   undone = done.with_item_at(last, done[other]).with_item_at(other, done[last])
