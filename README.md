@@ -1,6 +1,6 @@
 # Where the Dust Goes
 
-A workplace air game, played over HTTP. You're the trainee hygienist at a woodworking factory for twenty working days. You have 3,000 to spend on extraction hoods, two fans, ten doors, and three samplers a shift for eight workers. Some machines are far dustier than the handbook says, and you aren't told which. Your score follows whoever breathes the most.
+A workplace air game, played over HTTP. You're the trainee hygienist at a woodworking factory for twenty working days. You have 3,000 to spend on extraction hoods, two fans, ten doors, and three samplers a shift for eight workers. You can also swap their jobs, and send them on courses. Some machines are far dustier than the handbook says, and you aren't told which. Your score follows whoever breathes the most.
 
     +-----------+-----------+-------------+
     | store     | mill      | sanding     |
@@ -38,6 +38,9 @@ api $game/shifts --json '{"day":1,"samplers":["ada","cleo","eli"]}'
 api $game/shifts --json '{"day":2,"samplers":["ben","dev","fay"]}'
 api $game/hoods --json '{"machine":"belt_sander","hood":"booth"}'
 
+# Eli's result is high and he has no hood, so Gus takes two of his hours on Fridays.
+api -X PUT $game/swaps --json '{"swaps":[{"weekday":"friday","hours":[1,2],"worker":"eli","cover":"gus"}]}'
+
 # Let the month run out, and find out who you missed.
 for day in $(seq 3 20); do api $game/shifts --json "{\"day\":$day}" > /dev/null; done
 api $game/review | jq '.score, .workers[0]'
@@ -45,18 +48,23 @@ api $game/review | jq '.score, .workers[0]'
 
 | Route | What it does |
 |-|-|
-| `GET /factory` | The handbook: rooms, doors, machines, prices, each worker's rota, each day's wind and the terms for passing. It needs no account |
+| `GET /factory` | The handbook: rooms, doors, machines, prices, each worker's rota and training, each day's wind, the rules for swaps and the terms for passing. It needs no account |
 | `POST /join`, `POST /login`, `POST /logout`, `DELETE /me` | Accounts. Joining needs a `code` too, if the server has one |
 | `POST /games` | Starts a game. Give a class the same `seed`, or send `{}` for a secret one. Whoever knows a seed can rehearse it |
-| `GET /games`, `GET /games/:id`, `DELETE /games/:id` | Your games. A sample's `mg_m3` is null while it's at the lab |
+| `GET /games`, `GET /games/:id`, `DELETE /games/:id` | Your games. A sample's `mg_m3` is null while it's at the lab, and its `tasks` are what its wearer really did |
 | `POST /games/:id/hoods` | Buys an `arm` or a `booth` for a machine |
 | `PUT /games/:id/fans` | Sets both fans, `low` or `high`, in a window or between two rooms that share a door |
 | `PUT /games/:id/doors` | Props these doors, and shuts the rest |
+| `PUT /games/:id/swaps` | Replaces all the job swaps, and `[]` clears them |
+| `POST /games/:id/courses` | Books a `worker` on a course for a `machine`. They're trained three days later, and a game has two places |
+| `GET /games/:id/rota` | Everyone's week with the swaps made, and what they're trained on today |
 | `GET /games/:id/air` | Today's airflow, and how well each hood is working. Looking is free |
 | `POST /games/:id/shifts` | Works today's shift, with samplers on up to three people |
-| `GET /games/:id/review` | After day 20: the score, whether you passed, who was over the limit in the last week, and everyone's exposure by day, machine and route |
+| `GET /games/:id/review` | After day 20: the score, whether you passed, who was over the limit in the last week, and everyone's exposure by day, machine and route. It also has everyone's `hours_swapped`, and the score and averages without swaps |
 
 A hood in a shut room is starved of air, and a strong draught spoils an arm. A fan that clears one room may be filling another. People's weeks are uneven, so read the rota before you trust one sample.
+
+In a swap's hours, which run from 1 to 8, `worker` and `cover` each do the task that the handbook gives the other. Swaps are free, start with the next shift, and repeat every week. Each weekday has four hours of them in all, and a break can't be swapped. `worker` needs a result back from the lab that's over the action level of 1.5 mg/m³, and both have to be trained today on any machine that they'd work. Everyone starts out trained on the machines in their own week. A swap only moves dust to someone else, and the score follows what people really breathed.
 
 The score is 100 / (1 + (w / 3)²), rounded down, where w is the worst-exposed worker's average for the month in mg/m³. Good play gets about 80.
 
@@ -70,14 +78,16 @@ The factory and its figures are invented, so don't use them to assess a real wor
 |-|-|
 | As much air leaves each room as enters it. A room's vents make up any difference | That this difference is what the pressures drive through the vents, to within rounding, and what fans, hoods, doors and wind do |
 | At every 15-second step of a shift, the rooms and outdoors hold just the dust that has been released. Each stream of air carries its share, and a room's level for an hour is the average of those steps, rounded down. Dust never reaches a room unless air flows there from its source's room | That with a steady source, a room's average for the shift is within 2% of the textbook equation for mixed rooms. A single hour can be further off |
-| A machine gives off dust while someone works at it, less what its own hood catches. Each worker takes in just the dust that's where they are, hour by hour on their own rota, and their own share of the dust at their machine | Looking up the day's wind, weekday and workload, each machine's dustiness and each worker's closeness. Ten whole shifts are within 0.5% plus 0.01 mg/m³ of figures that figures/shifts.py works out without the program |
-| A game's view lists every sample. Its result is its wearer's exposure for that shift, and is withheld until the next day's shift is over, or the month is | Writing that as JSON |
-| Until the twentieth shift is over, two games that were played alike differ only in the results that are back, whatever their seeds. That covers a game's view, its line in the list, the air view, the review's refusal, and each move's reply or refusal | That the routes send just those replies. Nothing checks how long a reply takes |
+| A machine gives off dust while someone works at it, less what its own hood catches. Each worker takes in just the dust that's where they are, hour by hour with any swaps made, and their own share of the dust at their machine | Looking up the day's wind, weekday and workload, each machine's dustiness and each worker's closeness. Ten whole shifts are within 0.5% plus 0.01 mg/m³ of figures that figures/shifts.py works out without the program |
+| In a swap's hours, each of the two does the other's task, and at other times everyone does their own. Every hour has the same tasks and the same dust in each room, and whoever isn't swapped that day breathes just what they would have | That a game's rota shows those tasks, and that a day which an earlier build saved is read as having no swaps |
+| On every shift, everyone has their usual break, and nobody works a machine unless it's in their own week or their course is over. A course takes three days, and a game has at most two | What the handbook and a game's rota list as `trained_on`, and that a game's view shows its swaps and courses |
+| A game's view lists every sample, with the tasks that its wearer did. Its result is its wearer's exposure for that shift, and is withheld until the next day's shift is over, or the month is | Writing that as JSON |
+| Until the twentieth shift is over, two games that were played alike differ only in the results that are back, whatever their seeds. That covers a game's view, its line in the list, the air view, the rota, the review's refusal, and each move's reply or refusal. Swaps are the only move whose refusal depends on those results | That the routes send just those replies. Nothing checks how long a reply takes |
 | A game has the seed that it was given, or else one that's drawn at random from 10¹⁵ | That every digit of a seed changes the month. Nothing rules out a faster way to find a seed than trying them all |
 | The score is that of the worker with the highest average, and more dust for them never raises it. It's 50 or more just when nobody's average, rounded down to a µg/m³, is over 3 mg/m³ | The score's formula, and that choosing two booths by sampling beats one fixed guess at them. A lucky plan can still pass without a sample |
 | A new game passes just when its score is 70 or more, and nobody was over 3 mg/m³ on any of days 16 to 20. One on the old terms passes just when its score is 50 or more. The review has the game's own pass mark, and lists just those who were over in the last week, once each and in order | That a game which an earlier build saved is read as having the old terms, and that the handbook gives the new ones |
-| The review has that score, the worst-exposed worker, and everyone's exposure on each day. Each worker's sources add up to their average | Which machine and route each share is credited to, the order of the lists, and the review's other figures |
-| A move is accepted just when the month isn't over and it's allowed: a hood that's affordable and no worse than the last, up to two fans in openings of their own, any doors, or today's shift with up to three different wearers. It changes only what it names, and a refused move changes nothing. The hoods never cost more than 3,000 | Which refusal is given, that moves which arrive together take turns, and that an accepted one outlasts a crash, a power cut or a full disk |
+| The review has that score, the worst-exposed worker, and everyone's exposure on each day. Each worker's sources add up to their average. The score and averages without swaps are those of the handbook's rota, with each day's controls | Which machine and route each share is credited to, the order of the lists, `hours_swapped`, and the review's other figures |
+| A move is accepted just when the month isn't over and it's allowed: a hood that's affordable and no worse than the last, up to two fans in openings of their own, any doors, swaps that fit the rota and have their evidence and training, a course that has a place or needs none, or today's shift with up to three different wearers. It changes only what it names, and a refused move changes nothing. The hoods never cost more than 3,000 | Which refusal is given, that moves which arrive together take turns, and that an accepted one outlasts a crash, a power cut or a full disk |
 | No route changes a saved game's seed, its terms, or a day that was worked in it. Its owner can still delete the game | That a route makes the move that was asked for, and saves it |
 | A saved game can be opened or changed only as its owner, given that sign-in is right | That strangers can't tell that it exists, and that deleting an account deletes its games |
 | While the server has a join code, nobody is signed up unless their request's `code` equals it | Reading `JOIN_CODE` and refusing a short one, that the right code does let someone in, that the refusal is the same for any name, and that the code is in no reply or log |
