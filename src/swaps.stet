@@ -1,5 +1,4 @@
 // Job swaps: the hours in which two workers do each other's tasks.
-import arrays
 import json { Json }
 import ./refusal { Refusal }
 import ./rota { Hour, Task, Weekday, Worker, hours_in_shift }
@@ -24,10 +23,16 @@ fn place_of(swaps: [Swap], person: Worker, weekday: Weekday, hour: Hour) -> Work
 
 // What someone really does on a weekday.
 pub fn tasks_with(swaps: [Swap], person: Worker, weekday: Weekday) -> [Task; hours_in_shift] {
-  arrays.map(
-    rota.hours,
-    hour => rota.tasks_of(place_of(swaps, person, weekday, hour), weekday)[hour],
-  )
+  claim every hour in 0..8 {
+    result[hour] == rota.tasks_of(place_of(swaps, person, weekday, hour), weekday)[hour]
+  }
+
+  var tasks = rota.tasks_of(person, weekday)
+  for hour in 0..hours_in_shift {
+    tasks[hour] = rota.tasks_of(place_of(swaps, person, weekday, hour), weekday)[hour]
+  }
+
+  tasks
 }
 
 pub fn hours_for(swaps: [Swap], person: Worker) -> Int {
