@@ -1,7 +1,7 @@
 # Notes
 
 ## Open questions
-None.
+- **Should a secret game be retried before its month is over?** The ticket lets any of my games be retried, but that would break rule 4: I could run the retry to its review, or sample other people in it, and go back to the first game knowing what everyone breathes. So for now, that retry gets 409 `month_not_over`. To allow it, rule 4 would have to change, or the first game would have to end.
 
 ## Rules that must always hold
 1. As much air leaves each room as enters it.
@@ -17,6 +17,8 @@ None.
 11. Swaps move people, never work. Every hour has the same tasks and the same dust in each room, and whoever isn't swapped breathes just what they would have.
 12. Nobody ever works a machine untrained, or loses their break.
 13. Until the month is over, neither a swap nor its refusal tells me anything about exposure that my results haven't.
+14. The same moves in a retry give the same results as in the game that it came from. Only the terms for passing may differ.
+15. Nothing that I do in a retry changes the game that it came from.
 
 ## Other rules
 - A month is twenty working days, with one shift on each. The lab counts working days too, so Friday's sample is back on Tuesday morning. The exception is day 20's samples, which come back with the review, as soon as that shift is over.
@@ -24,7 +26,9 @@ None.
 - The last week is days 16 to 20. Everyone's shifts count in it, whether or not they wore a sampler, and exactly 3.000 mg/m³ isn't over the limit. Days 1 to 15 count only through the score.
 - A game that was begun while the pass mark was 50, finished or not, passes with 50 or more, whatever its last week was like. Its review gives that mark, and still lists who was over the limit. The handbook gives the terms for a new game.
 - Samplers are exact. The doubt in the game comes from who wasn't sampled, and from days that differ.
-- A game with a given seed is for practice, and its score isn't for grading, so it may be rehearsed.
+- A game with a given seed is for practice, and its score isn't for grading, so it may be rehearsed. The same goes for a retry, whose factory I've already been shown or have chosen. Either can be retried on any day.
+- A game whose seed the server picked can be retried only once its month is over. So can any game that was begun before there were retries, since those didn't save who picked the seed.
+- A retry's 400 comes first, then its 404, then `month_not_over`, and then the limit of 200 games. A null `seed` beside `retry_of` is as good as leaving it out.
 - Fans, doors and hoods stay as they're set from one shift to the next. Samplers are chosen for each shift, and cost nothing.
 - A hood works from the next shift, and can't be moved or sold. Going from an arm to a booth costs the difference, and ordering the hood that's already there is free.
 - The handbook gives a fan's or a hood's flow with no pressure across it. It moves less against pressure, and more with it.
