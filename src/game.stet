@@ -37,6 +37,9 @@ pub fn Shift.without_swaps(self) -> Shift {
   }
 }
 
+// Where a game's seed came from. A retry has the id of the earlier game, which may be gone.
+pub type Origin = secret_seed | given_seed | retry(Text)
+
 pub type Game {
   seed: Seed,
   pub readonly controls: Controls,
@@ -44,10 +47,14 @@ pub type Game {
   terms: Terms = :score_alone,  // The default is for games that were saved before they had terms.
   pub readonly swaps: List<Swap> = [],
   pub readonly training: Training = Training(),
+  // A game that was saved without this may have had a secret seed.
+  pub readonly origin: Origin = :secret_seed,
 }
   claim @shifts.size <= days_in_month
   claim every shift in @shifts { shift.sampled.size <= max_samplers }
-  claim every method { @seed == old @seed and @terms == old @terms }
+  claim every method {
+    @seed == old @seed and @terms == old @terms and @origin == old @origin
+  }
   // A day that has been worked never changes.
   claim every method {
     @shifts.size >= (old @shifts).size and @shifts[..(old @shifts).size] == old @shifts
@@ -60,12 +67,21 @@ pub type Game {
 pub Game is store.Row
 pub Game is Equal
 
-pub fn Game.new(seed: Seed) -> Game {
+pub fn Game.new(seed: Seed, origin: Origin = :secret_seed) -> Game {
   claim result.seed == seed and result.shifts.is_empty() and result.controls == Controls()
-  claim result.terms is :score_and_last_week
+  claim result.terms is :score_and_last_week and result.origin == origin
   claim result.swaps.is_empty() and result.training.courses.is_empty() and result.has_safe_swaps()
 
-  Game { seed, controls: Controls(), shifts: [], terms: terms.for_new_games }
+  Game { seed, controls: Controls(), shifts: [], terms: terms.for_new_games, origin }
+}
+
+pub fn Game.retry_of(self) -> Text? {
+  if @origin is :retry(id) { id } else { none }
+}
+
+// The seed, or none while it's a secret. A retry's is no secret, since it came from this function.
+pub fn Game.known_seed(self) -> Seed? {
+  if @origin is :secret_seed and @today() is not none { none } else { @seed }
 }
 
 // Whether the swaps fit the rota, and everyone in them is trained by today. It's not a claim on the
@@ -81,10 +97,12 @@ pub fn Game.today(self) -> Day? {
   Day.of(@shifts.size + 1)
 }
 
-// Whether this has an earlier game's seed and terms, and every day that had been worked in it.
+// Whether this has an earlier game's seed, origin and terms, and every day that had been worked in
+// it.
 pub fn Game.goes_on_from(self, earlier: Game) -> Bool {
   worked = earlier.shifts.size
   @seed == earlier.seed
+    and @origin == earlier.origin
     and @terms == earlier.terms
     and @shifts.size >= worked
     and @shifts[..worked] == earlier.shifts
@@ -295,10 +313,11 @@ pub fn Game.reveal(self) -> Month? {
   if @today() is none { Month { seed: @seed, terms: @terms, shifts: @shifts } } else { none }
 }
 
-// Whether two games have the same controls, swaps and courses, and had the same swaps and samplers
-// on each day.
+// Whether two games have the same `retry_of`, controls, swaps and courses, and had the same swaps
+// and samplers on each day.
 pub spec fn Game.was_played_like(self, other: Game) -> Bool {
-  identical(@controls, other.controls)
+  @retry_of() == other.retry_of()
+    and identical(@controls, other.controls)
     and @swaps == other.swaps
     and @training.courses == other.training.courses
     and @shifts.size == other.shifts.size

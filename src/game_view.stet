@@ -11,6 +11,7 @@ import ./training { Course }
 
 pub data GameView {
   id: Text,
+  retry_of: Text?,
   today: Int?,
   money_left: Int,
   hoods: List<FittedHood>,
@@ -39,6 +40,7 @@ pub fn GameView.new(id: Str, game: Game) -> GameView {
 
   GameView {
     id,
+    retry_of: game.retry_of(),
     today: game.today(),
     money_left: game.controls.money_left(),
     hoods: game.controls.hoods.map((machine, hood) => FittedHood { machine, hood }),
@@ -53,12 +55,13 @@ pub fn GameView.new(id: Str, game: Game) -> GameView {
   }
 }
 
-pub data GameSummary { id: Text, today: Int?, score: Int? }
+pub data GameSummary { id: Text, retry_of: Text?, today: Int?, score: Int? }
 pub GameSummary is Json { writes_null = true }
 
 pub fn GameSummary.new(id: Str, game: Game) -> GameSummary {
   GameSummary {
     id,
+    retry_of: game.retry_of(),
     today: game.today(),
     score: game.reveal().map(month => Score(month.shifts).points),
   }

@@ -10,6 +10,7 @@ import ./controls { Fan, Hood }
 import ./factory { Door, Machine }
 import ./game { Game, Move }
 import ./game_view { GameSummary, GameView }
+import ./refusal
 import ./replies
 import ./review { Review }
 import ./rota { Worker }
@@ -33,7 +34,7 @@ pub fn add_routes(edit router: http.Router<Text>) {
   router.read("GET /games/:id/review", show_review)
 }
 
-data NewGame is Json { seed: Seed? }
+data NewGame is Json { seed: Seed?, retry_of: Text? }
 
 fn create(caller: SignedIn<Text>, request: Request, new: NewGame) -> Response {
   // A few samples are enough to recognize a seed, and a seed tells everything. So unless the player
@@ -49,9 +50,16 @@ fn create(caller: SignedIn<Text>, request: Request, new: NewGame) -> Response {
   }
 
   database.write(request, caller, (state, tx) => {
+    viewer = access.writer_for(tx)
     id = tx.new_id()
-    started = Game(new.seed else Random.below(max_seed + 1))
-    state.games.insert(access.writer_for(tx).key(id), Private(tx.user_id, started))
+    started = match (new.seed, new.retry_of) {
+      (none, none) => Game(Random.below(max_seed + 1), :secret_seed)
+      (some(seed), none) => Game(seed, :given_seed)
+      (none, some(earlier)) => replies.retry(earlier, access.game(state, viewer, earlier))
+      (some(_), some(_)) => fail refusal.explain(:retry_with_seed)
+    }
+
+    state.games.insert(viewer.key(id), Private(tx.user_id, started))
     Created(GameView(id, started)).respond()
   })
 }

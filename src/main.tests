@@ -783,11 +783,15 @@ fn covering(cover: Worker, worker: Worker, hours: List<Int>, weekday: Weekday = 
 // Hana covers Dev in hours 2 and 3 of every day.
 const relief = Weekday.all.map(weekday => covering(:hana, :dev, [2, 3], weekday))
 
-// Starts a game with every door propped, and fans blowing into the mill and sanding.
-fn aired_game(player: TestClient, seed: Int) -> Text {
-  path = new_game(player, seed)
+// Props every door, and sets fans blowing into the mill and sanding.
+fn air_out(player: TestClient, path: Str) {
   prop(player, path, Door.all)
   blow_into(player, path, [:mill, :sanding])
+}
+
+fn aired_game(player: TestClient, seed: Int) -> Text {
+  path = new_game(player, seed)
+  air_out(player, path)
   path
 }
 
@@ -1049,5 +1053,177 @@ test "clearing the swaps ends them, and leaves the days that were worked" with s
     ]
 
     expect late.all(reply => refusal_of(reply) == "409 month_is_over")
+  })
+}
+
+fn id_of(path: Str) -> Str { path.trim_prefix("/games/") }
+
+fn path_of(started: Reply) -> Text {
+  expect started.status() == 201
+  "/games/" + started.text_at("id")
+}
+
+fn retry(player: TestClient, path: Str) -> Reply {
+  player.post("/games", json.object().put("retry_of", id_of(path)).finish())
+}
+
+// Plays an aired month with booths on the router and one more machine, and returns its review.
+fn two_booths_review(player: TestClient, path: Str, machine: Str) -> Reply {
+  air_out(player, path)
+  for it in ["router", machine] { expect buy(player, path, it, "booth").status() == 200 }
+  idle_review(player, path)
+}
+
+// A finished game that has a booth on the wrong machine.
+fn first_go(player: TestClient) -> Text {
+  path = new_game(player, seed: 148)
+  expect outcome(two_booths_review(player, path, "chipper")) == `61 false "dev" 2.374`
+  path
+}
+
+fn outcome(review: Reply) -> Text {
+  ["score", "passed", "worst_worker", "worst_mg_m3"].map(name => review.json_at(name)).join(" ")
+}
+
+fn is_untouched(game: Reply) -> Bool {
+  parts = ["hoods", "fans", "propped", "swaps", "courses", "samples"]
+  game.int_at("today") == 1
+    and game.int_at("money_left") == 3_000
+    and parts.all(part => game.json_at(part) == "[]")
+}
+
+// One field of each game in the list, as JSON, newest first.
+fn listed_as(player: TestClient, name: Str) -> List<Text> {
+  listed = player.get("/games")
+  List.filled_by(listed.int_at("games.size"), at => listed.json_at("games.{at}.{name}"))
+}
+
+test "a retry starts afresh in the same factory, and leaves the first go as it was" with scenarios {
+  with_server(() => {
+    ann = sign_up("ann")
+    first = first_go(ann)
+    (game, review) = (ann.get(first).body, ann.get("{first}/review").body)
+
+    started = retry(ann, first)
+    same = path_of(started)
+    expect same != first and started.text_at("retry_of") == id_of(first) and is_untouched(started)
+    expect refusal_of(ann.get("{same}/review")) == "409 month_not_over"
+    expect two_booths_review(ann, same, "chipper").body == review
+
+    better = two_booths_review(ann, path_of(retry(ann, first)), "hand_sander")
+    expect outcome(better) == `82 true "fay" 1.386`
+    expect ann.get(first).body == game and ann.get("{first}/review").body == review
+    expect listed_as(ann, "score") == ["82", "61", "61"]
+    first_id = json.quote(id_of(first))
+    expect listed_as(ann, "retry_of") == [first_id, first_id, "null"]
+  })
+}
+
+test "a secret game can be retried once its month is over, and no sooner" with scenarios {
+  with_server(() => {
+    ann = sign_up("ann")
+    secret = path_of(ann.post("/games", `{}`))
+    for day in 1..=20 {
+      expect refusal_of(retry(ann, secret)) == "409 month_not_over"
+      _ = work(ann, secret, day)
+    }
+
+    expect listed_as(ann, "retry_of") == ["null"]
+    expect idle_review(ann, path_of(retry(ann, secret))).body == ann.get("{secret}/review").body
+  })
+}
+
+test "a game with a given seed can be retried on any day, and so can a retry" with scenarios {
+  with_server(() => {
+    ann = sign_up("ann")
+    given = base_game(ann)
+    before = ann.get(given).body
+    again = path_of(retry(ann, path_of(retry(ann, given))))
+    expect outcome(two_booths_review(ann, again, "hand_sander")) == `82 true "fay" 1.386`
+    expect ann.get(given).body == before
+
+    secret = path_of(ann.post("/games", `{}`))
+    review = idle_review(ann, secret)
+    expect idle_review(ann, path_of(retry(ann, path_of(retry(ann, secret))))).body == review.body
+  })
+}
+
+test "a retry has none of the first go's swaps, training or evidence" with scenarios {
+  with_server(() => {
+    ann = sign_up("ann")
+    (first, swap) = (aired_game(ann, seed: 148), covering(:gus, :dev, [1, 2]))
+    _ = work(ann, first, 1)
+    _ = work(ann, first, 2, ["dev"])
+    expect work(ann, first, 3).json_at("samples.0.mg_m3") == "2.389"
+    expect book(ann, first, "hana", "hand_sander").status() == 200
+    expect set_swaps(ann, first, [swap]).status() == 200
+    for day in 4..=20 { _ = work(ann, first, day) }
+
+    started = retry(ann, first)
+    again = path_of(started)
+    expect is_untouched(started) and ann.get("{again}/rota").json_at("workers.7.trained_on") == "[]"
+    expect refusal_of(set_swaps(ann, again, [swap])) == "409 no_evidence"
+  })
+}
+
+test "a retry of a retry names that one, and outlasts both earlier games" with scenarios {
+  with_server(() => {
+    ann = sign_up("ann")
+    first = first_go(ann)
+    second = path_of(retry(ann, first))
+    _ = two_booths_review(ann, second, "hand_sander")
+    started = retry(ann, second)
+    third = path_of(started)
+    expect started.text_at("retry_of") == id_of(second)
+
+    for path in [first, second] { expect ann.delete(path).status() == 204 }
+    kill()
+    start([])
+    expect ann.get(third).body == started.body
+    expect two_booths_review(ann, third, "hand_sander").int_at("score") == 82
+    expect listed_as(ann, "retry_of") == [json.quote(id_of(second))]
+    deleted = retry(ann, first)
+    expect deleted.status() == 404 and deleted.body == retry(ann, "nope").body
+  })
+}
+
+test "a retry needs the id of one of my games, and no seed" with scenarios {
+  with_server(() => {
+    (ann, bo) = (sign_up("ann"), sign_up("bo"))
+    (first, secret) = (first_go(ann), path_of(ann.post("/games", `{}`)))
+    missing = retry(bo, "nope")
+    for id in [id_of(first), id_of(secret), "", "\0", "é".repeat(30_000)] {
+      refused = retry(bo, id)
+      expect refused.status() == 404 and refused.body == missing.body
+    }
+
+    first_id = json.quote(id_of(first))
+    for id in [first_id, `"nope"`, `""`] {
+      expect refusal_of(ann.post("/games", "\{\"retry_of\":{id},\"seed\":148}"))
+        == "400 retry_with_seed"
+    }
+
+    for id in ["7", "true", "[{first_id}]", `{}`] {
+      expect ann.post("/games", "\{\"retry_of\":{id}}").status() == 400
+    }
+
+    expect listed_as(ann, "id").size == 2 and listed_as(bo, "id").is_empty()
+    expect ann.post("/games", `{"retry_of":null,"seed":148}`).json_at("retry_of") == "null"
+    expect ann.post("/games", "\{\"retry_of\":{first_id},\"seed\":null}").json_at("retry_of")
+      == first_id
+  })
+}
+
+test "a retry counts toward my 200 games" with scenarios {
+  with_server(() => {
+    ann = sign_up("ann")
+    first = first_go(ann)
+    others = List.filled_by(199, _ => new_game(ann))
+    refused = retry(ann, first)
+    expect refused.status() == 409 and refused.body == ann.post("/games", `{}`).body
+    expect listed_as(ann, "id").size == 200
+
+    _ = ann.delete(others[0])
+    expect retry(ann, first).status() == 201 and ann.post("/games", `{}`).status() == 409
   })
 }

@@ -20,6 +20,8 @@ pub type Refusal =
   | wrong_day
   | month_is_over
   | month_not_over
+  | too_soon_to_retry
+  | retry_with_seed
 
 pub table explain(refusal: Refusal) -> error.Error {
   :over_budget       => error.conflict("There isn't enough money left.", code: "over_budget")
@@ -40,4 +42,6 @@ pub table explain(refusal: Refusal) -> error.Error {
   :wrong_day         => error.conflict("Only today's shift can be worked.", code: "wrong_day")
   :month_is_over     => error.conflict("The month is over.", code: "month_is_over")
   :month_not_over    => error.conflict("The review comes after the last shift.", code: "month_not_over")
+  :too_soon_to_retry => error.conflict("This game can be retried after its last shift.", code: "month_not_over")
+  :retry_with_seed   => error.bad_request("A retry can't have a seed of its own.", code: "retry_with_seed")
 }

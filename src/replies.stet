@@ -20,6 +20,12 @@ pub fn review(game: Game) -> Review {
   Review(game.reveal() else fail refusal.explain(:month_not_over))
 }
 
+// A new game in an earlier one's factory. Playing it shows what everyone breathes there, so it has
+// to wait until that's no secret.
+pub fn retry(earlier_id: Str, earlier: Game) -> Game {
+  Game(earlier.known_seed() else fail refusal.explain(:too_soon_to_retry), :retry(earlier_id))
+}
+
 // Makes a move, and returns the game as it then stands.
 pub fn move(id: Str, edit game: Game, made: Move) -> GameView {
   game.play(made) catch reason { fail refusal.explain(reason) }

@@ -53,6 +53,12 @@ test "a game keeps its seed and the days that were worked" {
   expect not may_replace(played(1, [monday]), played(1, [:work_shift(1, [:ben])]))
 }
 
+test "a game keeps its origin" {
+  expect may_replace(Game(1, :retry("a")), Game(1, :retry("a")))
+  expect not may_replace(Game(1, :retry("a")), Game(1, :retry("b")))
+  expect not may_replace(Game(1, :secret_seed), Game(1, :given_seed))
+}
+
 test "a member has at most 200 games" {
   expect is_allowed("ann", state => for i in 1..200 { add_game(edit state, "ann", i) })
   expect not is_allowed("ann", state => for i in 1..201 { add_game(edit state, "ann", i) })
