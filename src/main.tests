@@ -551,6 +551,7 @@ fn set_up_customer(name: Str) -> Customer {
   finished = new_game(owner)
   for day in 1..=20 { _ = work(owner, finished, day) }
   _ = owner.get("{finished}/review")
+  expect retry(owner, finished).status() == 201
   Customer { people: [owner], leavers: [(spare, spare.new_request("POST", "/logout", ""))] }
 }
 
@@ -1225,5 +1226,36 @@ test "a retry counts toward my 200 games" with scenarios {
 
     _ = ann.delete(others[0])
     expect retry(ann, first).status() == 201 and ann.post("/games", `{}`).status() == 409
+  })
+}
+
+test "retries that arrive with a move and a deletion start afresh, or not at all" with scenarios {
+  with_server(() => {
+    ann = sign_up("ann")
+    first = new_game(ann)
+    replies = simulate(only: [], () => tasks.map_index(4, at => match at {
+      0 | 1 => retry(ann, first)
+      2 => buy(ann, first, "router", "booth")
+      else => ann.delete(first)
+    }))
+
+    started = replies[..2].filter(reply => reply.status() != 404)
+    expect started.all(reply => is_untouched(ann.get(path_of(reply))))
+    expect listed_as(ann, "retry_of") == List.filled(started.size, json.quote(id_of(first)))
+  })
+}
+
+test "whatever fails, an accepted retry is kept, and one idempotency key starts only one"
+    with scenarios {
+  with_server(() => {
+    ann = sign_up("ann")
+    first = new_game(ann)
+    (before, keyed) = (work(ann, first, 1, ["ada"]).body, ann.with_header("idempotency-key", "k"))
+    reply = simulate(() => retry(keyed, first))
+    if reply.end is :status(201) { expect ann.get(path_of(reply)).body == reply.body }
+
+    expect is_untouched(ann.get(path_of(retry(keyed, first))))
+    expect listed_as(ann, "retry_of") == [json.quote(id_of(first)), "null"]
+    expect ann.get(first).body == before
   })
 }
