@@ -1,4 +1,5 @@
-// Checks that games which were begun while the pass mark was 50 keep those terms.
+// Checks that games which were begun while the pass mark was 50 keep those terms, and that their
+// retries have today's.
 import exec
 import io
 import json { Json }
@@ -12,7 +13,7 @@ import ./built { put, start }
 const old_data = embed "pass_mark_50.tar.gz"
 
 data LoggedIn is Json { token: Text }
-data Game is Json { id: Text, today: Int? }
+data Game is Json { id: Text, retry_of: Text?, today: Int? }
 data Games is Json { games: List<Game> }
 
 data Review is Json {
@@ -25,8 +26,10 @@ data Review is Json {
 const doors = `{"propped":["loading_bay","east_door","yard_door","store_office","sanding_canteen","office_assembly","assembly_canteen"]}`
 const fans = `{"fans":[{"from":"outdoors","to":"mill","speed":"high"},{"from":"outdoors","to":"assembly","speed":"high"}]}`
 
-fn start_with_arms(api: web.Client) -> Game {
-  game = api.post_json<Game>("/games", `{"seed":1}`)
+fn retry_of(game: Game) -> Text { json.object().put("retry_of", game.id).finish() }
+
+fn start_with_arms(api: web.Client, options: Str) -> Game {
+  game = api.post_json<Game>("/games", options)
   for machine in ["chipper", "rip_saw", "router", "belt_sander", "hand_sander"] {
     order = json.object().put("machine", machine).put("hood", "arm").finish()
     _ = api.post_json<Game>("/games/{game.id}/hoods", order)
@@ -59,11 +62,26 @@ fn main() {
 
   saved = api.get_json<Games>("/games").games
   if saved.map(game => game.today) != [10, none] { panic("the old games weren't found") }
+  if saved.any(game => game.retry_of is not none) { panic("an old game is shown as a retry") }
+
+  // Nothing that was saved says whether this game's seed is a secret.
+  too_soon = web.Request {
+    method: "POST",
+    body: :bytes("application/json", retry_of(saved[0]).into_bytes()),
+  }
+
+  :response(refused) = api.send("/games", too_soon) else panic("the server didn't reply")
+  if refused.status != 409 { panic("an unfinished old game was retried") }
+
   play_out(api, saved[0].id, from_day: 10)
-  play_out(api, start_with_arms(api).id, from_day: 1)
+  play_out(api, start_with_arms(api, `{"seed":1}`).id, from_day: 1)
+  retry = start_with_arms(api, retry_of(saved[1]))
+  if retry.retry_of != saved[1].id { panic("a retry doesn't name its game") }
+  play_out(api, retry.id, from_day: 1)
 
   passed = Review { score: 57, pass_mark: 50, over_limit_in_last_week: ["cleo"], passed: true }
-  expected: List<Review> = [Review { ..passed, pass_mark: 70, passed: false }, passed, passed]
+  failed = Review { ..passed, pass_mark: 70, passed: false }
+  expected: List<Review> = [failed, failed, passed, passed]
   if reviews(api) != expected { panic("a game isn't judged on the terms that it began with") }
 
   _ = exec.stop(server, :kill, 0s)
