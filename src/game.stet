@@ -76,11 +76,17 @@ pub fn Game.new(seed: Seed, origin: Origin = :secret_seed) -> Game {
 }
 
 pub fn Game.retry_of(self) -> Text? {
+  claim if result is some(id) { @origin == :retry(id) } else { @origin is not :retry(_) }
+
   if @origin is :retry(id) { id } else { none }
 }
 
+pub spec fn Game.is_secret(self) -> Bool { @origin is :secret_seed and @shifts.size < 20 }
+
 // The seed, or none while it's a secret. A retry's is no secret, since it came from this function.
 pub fn Game.known_seed(self) -> Seed? {
+  claim if @is_secret() { result is none } else { result == @seed }
+
   if @origin is :secret_seed and @today() is not none { none } else { @seed }
 }
 
@@ -95,6 +101,16 @@ pub fn Game.today(self) -> Day? {
   claim if result is some(day) { day == @shifts.size + 1 } else { @shifts.size == 20 }
 
   Day.of(@shifts.size + 1)
+}
+
+// Whether this has an earlier game's seed and today's terms, and nothing has been done in it.
+pub spec fn Game.is_fresh_go_at(self, earlier: Game) -> Bool {
+  @seed == earlier.seed
+    and @terms is :score_and_last_week
+    and @controls == Controls()
+    and @shifts.is_empty()
+    and @swaps.is_empty()
+    and @training.courses.is_empty()
 }
 
 // Whether this has an earlier game's seed, origin and terms, and every day that had been worked in

@@ -38,14 +38,19 @@ data NewGame is Json { seed: Seed?, retry_of: Text? }
 
 fn create(caller: SignedIn<Text>, request: Request, new: NewGame) -> Response {
   // A few samples are enough to recognize a seed, and a seed tells everything. So unless the player
-  // gave it, it's drawn from far more seeds than they could try.
-  claim before Game.new(seed) {
-    if new.seed is some(given) {
-      seed == given
-    } else {
-      any Random.below(choices) returned drawn {
-        drawn == seed and choices >= 1_000_000_000_000_000
+  // gave it or has been shown it, it's drawn from far more seeds than they could try.
+  claim before Game.new(seed, origin) {
+    if new.retry_of is some(id) {
+      new.seed is none and origin == :retry(id) and any access.game(_, _, asked) returned earlier {
+        asked == id and earlier.known_seed() == seed
       }
+    } else if new.seed is some(given) {
+      seed == given and origin is :given_seed
+    } else {
+      origin is :secret_seed
+        and any Random.below(choices) returned drawn {
+          drawn == seed and choices >= 1_000_000_000_000_000
+        }
     }
   }
 

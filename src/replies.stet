@@ -23,6 +23,11 @@ pub fn review(game: Game) -> Review {
 // A new game in an earlier one's factory. Playing it shows what everyone breathes there, so it has
 // to wait until that's no secret.
 pub fn retry(earlier_id: Str, earlier: Game) -> Game {
+  claim fails == earlier.is_secret()
+  claim if succeeds {
+    result.is_fresh_go_at(earlier) and result.retry_of() == earlier_id
+  }
+
   Game(earlier.known_seed() else fail refusal.explain(:too_soon_to_retry), :retry(earlier_id))
 }
 

@@ -3,7 +3,7 @@
 // Nothing calls this code.
 import error
 import ./conditions { Seed }
-import ./game { Game, Move }
+import ./game { Game, Move, Origin }
 import ./game_view { GameSummary, GameView }
 import ./replies
 import ./review { Review }
@@ -18,9 +18,27 @@ fn move_outcome(id: Str, edit game: Game, move: Move) -> Outcome<GameView> {
   :replied(replies.move(id, edit game, move) catch refusal { return :refused(refusal) })
 }
 
-// New games start alike.
-pub proof fn seed_is_hidden(seed: Seed, other: Seed) {
-  claim Game(seed).was_played_like(Game(other)) and Game(seed).has_results_like(Game(other))
+fn retry_outcome(id: Str, game: Game) -> Outcome<Game> {
+  :replied(replies.retry(id, game) catch refusal { return :refused(refusal) })
+}
+
+// New games start alike, whoever picked their seeds.
+pub proof fn seed_is_hidden(seed: Seed, other: Seed, origin: Origin, its_origin: Origin) {
+  spec a = Game(seed, origin)
+  spec b = Game(other, its_origin)
+  claim if a.retry_of() == b.retry_of() { a.was_played_like(b) and a.has_results_like(b) }
+}
+
+// Until a secret game's month is over, there's no second game in its factory to learn from, and the
+// refusal is always the same.
+pub fn retry_gives_no_hint(id: Str, a: Game, b: Game) -> ProofOnly<Bool> fails nothing {
+  proved require a.origin is :secret_seed and a.today() is not none
+  proved require b.origin is :secret_seed and b.today() is not none
+
+  claim result
+
+  (first, second) = (retry_outcome(id, a), retry_outcome(id, b))
+  proof_only(first is :refused(_) and identical(first, second))
 }
 
 // A game's own view shows nothing but the results that are back from the lab.
