@@ -107,7 +107,7 @@ pub fn Game.today(self) -> Day? {
 pub spec fn Game.is_fresh_go_at(self, earlier: Game) -> Bool {
   @seed == earlier.seed
     and @terms is :score_and_last_week
-    and @controls == Controls()
+    and identical(@controls, Controls())
     and @shifts.is_empty()
     and @swaps.is_empty()
     and @training.courses.is_empty()
@@ -327,6 +327,38 @@ pub fn Game.reveal(self) -> Month? {
   }
 
   if @today() is none { Month { seed: @seed, terms: @terms, shifts: @shifts } } else { none }
+}
+
+// Whether two games are the same in all but their origins and their terms.
+pub spec fn Game.stands_like(self, other: Game) -> Bool {
+  @seed == other.seed
+    and identical(@controls, other.controls)
+    and identical(@shifts, other.shifts)
+    and @swaps == other.swaps
+    and @training.courses == other.training.courses
+}
+
+// A retry stands where the earlier game did on its first morning.
+pub proof fn retry_starts_alike(retry: Game, earlier: Game) {
+  require retry.is_fresh_go_at(earlier)
+
+  claim retry.stands_like(Game(earlier.seed, earlier.origin))
+}
+
+// From then on, a move is refused in both for the same reason, or else leaves them alike again.
+pub fn same_move_has_same_result(edit a: Game, edit b: Game, move: Move) -> ProofOnly<Bool>
+    fails nothing {
+  proved require a.stands_like(b)
+
+  claim result
+
+  (first, second) = (refusal_of(edit a, move), refusal_of(edit b, move))
+  proof_only(first == second and a.stands_like(b))
+}
+
+fn refusal_of(edit game: Game, move: Move) -> Refusal? {
+  game.play(move) catch reason { return reason }
+  none
 }
 
 // Whether two games have the same `retry_of`, controls, swaps and courses, and had the same swaps

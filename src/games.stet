@@ -55,6 +55,12 @@ fn create(caller: SignedIn<Text>, request: Request, new: NewGame) -> Response {
   }
 
   database.write(request, caller, (state, tx) => {
+    // No game that's already there changes.
+    claim every key: (Text, Text) {
+      (old state.games).row(key) is none
+        or identical(state.games.row(key), (old state.games).row(key))
+    }
+
     viewer = access.writer_for(tx)
     id = tx.new_id()
     started = match (new.seed, new.retry_of) {
@@ -87,6 +93,10 @@ fn list(caller: SignedIn<Text>, request: Request) -> GameList {
 
 fn delete(caller: SignedIn<Text>, request: Request, id: Str) -> Response {
   database.write(request, caller, (state, tx) => {
+    claim if succeeds {
+      state.games.differs_only_at(old state.games, (old tx.user_id, id))
+    }
+
     viewer = access.writer_for(tx)
     _ = access.game(state, viewer, id)  // This fails unless the viewer has such a game.
     state.games.remove(viewer.key(id))
@@ -150,6 +160,9 @@ fn work_shift(caller: SignedIn<Text>, request: Request, id: Str, plan: ShiftPlan
 // Checks and saves one move in a single change, and responds with the game as it then stands.
 fn play(caller: SignedIn<Text>, request: Request, id: Str, move: Move) -> Response {
   database.write(request, caller, (state, tx) => {
+    // No other game changes, such as the one that this is a retry of.
+    claim state.games.differs_only_at(old state.games, (old tx.user_id, id))
+
     viewer = access.writer_for(tx)
     var played = access.game(state, viewer, id)
     view = replies.move(id, edit played, move)
