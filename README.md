@@ -44,13 +44,16 @@ api -X PUT $game/swaps --json '{"swaps":[{"weekday":"friday","hours":[1,2],"work
 # Let the month run out, and find out who you missed.
 for day in $(seq 3 20); do api $game/shifts --json "{\"day\":$day}" > /dev/null; done
 api $game/review | jq '.score, .workers[0]'
+
+# Have another go at the same factory.
+api $url/games --json "{\"retry_of\":\"${game##*/}\"}"
 ```
 
 | Route | What it does |
 |-|-|
 | `GET /factory` | The handbook: rooms, doors, machines, prices, each worker's rota and training, each day's wind, the rules for swaps and the terms for passing. It needs no account |
 | `POST /join`, `POST /login`, `POST /logout`, `DELETE /me` | Accounts. Joining needs a `code` too, if the server has one |
-| `POST /games` | Starts a game. Give a class the same `seed`, or send `{}` for a secret one. Whoever knows a seed can rehearse it |
+| `POST /games` | Starts a game. Give a class the same `seed`, or send `{}` for a secret one. Whoever knows a seed can rehearse it. Or send `retry_of`, with the id of one of your games, for another go at its factory |
 | `GET /games`, `GET /games/:id`, `DELETE /games/:id` | Your games. A sample's `mg_m3` is null while it's at the lab, and its `tasks` are what its wearer really did |
 | `POST /games/:id/hoods` | Buys an `arm` or a `booth` for a machine |
 | `PUT /games/:id/fans` | Sets both fans, `low` or `high`, in a window or between two rooms that share a door |
@@ -70,6 +73,10 @@ The score is 100 / (1 + (w / 3)²), rounded down, where w is the worst-exposed w
 
 To pass, you need a score of 70 or more, and nobody may be over 3 mg/m³ on any of days 16 to 20, whether or not they wore a sampler. A game that was begun while the pass mark was 50 still passes with 50 or more, whatever its last week was like. The review's `pass_mark` says which applied.
 
+A retry has the same dusty machines, the same closeness for each worker and the same daily workloads as the game that it came from, so the same moves give the same results. In every other way it's a new game. It starts on day 1 with the whole budget and no results, is judged on today's terms, and counts toward your 200. A game and its line in the list have `retry_of`, which is the id that you sent, even once that game is deleted, or else null. You can retry a game as often as you like, and retry a retry. An id that isn't one of your games gets 404, and one that's sent with a `seed` gets 400.
+
+**A game with a secret seed can be retried only once its month is over,** since the retry would give its answers away. Until then you get 409 `month_not_over`. So does an unfinished game from before there were retries, whoever picked its seed.
+
 The factory and its figures are invented, so don't use them to assess a real workplace.
 
 ## What's proved, and what's only tested
@@ -82,13 +89,15 @@ The factory and its figures are invented, so don't use them to assess a real wor
 | In a swap's hours, each of the two does the other's task, and at other times everyone does their own. Every hour has the same tasks and the same dust in each room, and whoever isn't swapped that day breathes just what they would have | That a game's rota shows those tasks, and that a day which an earlier build saved is read as having no swaps |
 | On every shift, everyone has their usual break, and nobody works a machine unless it's in their own week or their course is over. A course takes three days, and a game has at most two | What the handbook and a game's rota list as `trained_on`, and that a game's view shows its swaps and courses |
 | A game's view lists every sample, with the tasks that its wearer did. Its result is its wearer's exposure for that shift, and is withheld until the next day's shift is over, or the month is | Writing that as JSON |
-| Until the twentieth shift is over, two games that were played alike differ only in the results that are back, whatever their seeds. That covers a game's view, its line in the list, the air view, the rota, the review's refusal, and each move's reply or refusal. Swaps are the only move whose refusal depends on those results | That the routes send just those replies. Nothing checks how long a reply takes |
-| A game has the seed that it was given, or else one that's drawn at random from 10¹⁵ | That every digit of a seed changes the month. Nothing rules out a faster way to find a seed than trying them all |
+| Until the twentieth shift is over, two games that were played alike differ only in the results that are back, whatever their seeds, and in their ids and `retry_of`. That covers a game's view, its line in the list, the air view, the rota, the review's refusal, and each move's reply or refusal. Swaps are the only move whose refusal depends on those results | That the routes send just those replies. Nothing checks how long a reply takes |
+| A game has the seed that it was given, or that of the game that it's a retry of, or else one that's drawn at random from 10¹⁵ and kept secret | That every digit of a seed changes the month. Nothing rules out a faster way to find a seed than trying them all |
+| A retry starts on today's terms, with nothing done. The same moves in it are accepted or refused as in the game that it came from, and give everyone the same exposures. Starting a game changes no other, and nor does making a move in one or deleting it | That the two reviews then have the same figures, also for a game that an earlier build played, and that the game and the list show `retry_of` |
+| A secret game can't be retried until its month is over, and that refusal is always the same. No other game is refused for being unfinished | A retry's 400 and 404, and that a game which an earlier build saved is read as secret, with no `retry_of` |
 | The score is that of the worker with the highest average, and more dust for them never raises it. It's 50 or more just when nobody's average, rounded down to a µg/m³, is over 3 mg/m³ | The score's formula, and that choosing two booths by sampling beats one fixed guess at them. A lucky plan can still pass without a sample |
 | A new game passes just when its score is 70 or more, and nobody was over 3 mg/m³ on any of days 16 to 20. One on the old terms passes just when its score is 50 or more. The review has the game's own pass mark, and lists just those who were over in the last week, once each and in order | That a game which an earlier build saved is read as having the old terms, and that the handbook gives the new ones |
 | The review has that score, the worst-exposed worker, and everyone's exposure on each day. Each worker's sources add up to their average. The score and averages without swaps are those of the handbook's rota, with each day's controls | Which machine and route each share is credited to, the order of the lists, `hours_swapped`, and the review's other figures |
 | A move is accepted just when the month isn't over and it's allowed: a hood that's affordable and no worse than the last, up to two fans in openings of their own, any doors, swaps that fit the rota and have their evidence and training, a course that has a place or needs none, or today's shift with up to three different wearers. It changes only what it names, and a refused move changes nothing. The hoods never cost more than 3,000 | Which refusal is given, that moves which arrive together take turns, and that an accepted one outlasts a crash, a power cut or a full disk |
-| No route changes a saved game's seed, its terms, or a day that was worked in it. Its owner can still delete the game | That a route makes the move that was asked for, and saves it |
+| No route changes a saved game's seed, whether that's a secret one, its `retry_of`, its terms, or a day that was worked in it. Its owner can still delete the game | That a route makes the move that was asked for, and saves it |
 | A saved game can be opened or changed only as its owner, given that sign-in is right | That strangers can't tell that it exists, and that deleting an account deletes its games |
 | While the server has a join code, nobody is signed up unless their request's `code` equals it | Reading `JOIN_CODE` and refusing a short one, that the right code does let someone in, that the refusal is the same for any name, and that the code is in no reply or log |
 
