@@ -89,8 +89,8 @@ The factory and its figures are invented, so don't use them to assess a real wor
 | In a swap's hours, each of the two does the other's task, and at other times everyone does their own. Every hour has the same tasks and the same dust in each room, and whoever isn't swapped that day breathes just what they would have | That a game's rota shows those tasks, and that a day which an earlier build saved is read as having no swaps |
 | On every shift, everyone has their usual break, and nobody works a machine unless it's in their own week or their course is over. A course takes three days, and a game has at most two | What the handbook and a game's rota list as `trained_on`, and that a game's view shows its swaps and courses |
 | A game's view lists every sample, with the tasks that its wearer did. Its result is its wearer's exposure for that shift, and is withheld until the next day's shift is over, or the month is | Writing that as JSON |
-| Until the twentieth shift is over, two games that were played alike differ only in the results that are back, whatever their seeds, and in their ids and `retry_of`. That covers a game's view, its line in the list, the air view, the rota, the review's refusal, and each move's reply or refusal. Swaps are the only move whose refusal depends on those results | That the routes send just those replies. Nothing checks how long a reply takes |
-| A game has the seed that it was given, or that of the game that it's a retry of, or else one that's drawn at random from 10¹⁵ and kept secret | That every digit of a seed changes the month. Nothing rules out a faster way to find a seed than trying them all |
+| Until the twentieth shift is over, two games that were played alike, and have the same `retry_of`, differ only in the results that are back, whatever their seeds. That covers a game's view, its line in the list, the air view, the rota, the review's refusal, and each move's reply or refusal. Swaps are the only move whose refusal depends on those results | That the routes send just those replies. Nothing checks how long a reply takes |
+| A game has the seed that it was given, or that of the game that it's a retry of, or else one that's drawn at random from 10¹⁵, which makes it a secret game | That every digit of a seed changes the month. Nothing rules out a faster way to find a seed than trying them all |
 | A retry starts on today's terms, with nothing done. The same moves in it are accepted or refused as in the game that it came from, and give everyone the same exposures. Starting a game changes no other, and nor does making a move in one or deleting it | That the two reviews then have the same figures, also for a game that an earlier build played, and that the game and the list show `retry_of` |
 | A secret game can't be retried until its month is over, and that refusal is always the same. No other game is refused for being unfinished | A retry's 400 and 404, and that a game which an earlier build saved is read as secret, with no `retry_of` |
 | The score is that of the worker with the highest average, and more dust for them never raises it. It's 50 or more just when nobody's average, rounded down to a µg/m³, is over 3 mg/m³ | The score's formula, and that choosing two booths by sampling beats one fixed guess at them. A lucky plan can still pass without a sample |
