@@ -83,22 +83,27 @@ The factory and its figures are invented, so don't use them to assess a real wor
 
 | Proved | Only tested |
 |-|-|
-| As much air leaves each room as enters it. A room's vents make up any difference | That this difference is what the pressures drive through the vents, to within rounding, and what fans, hoods, doors and wind do |
-| At every 15-second step of a shift, the rooms and outdoors hold just the dust that has been released. Each stream of air carries its share, and a room's level for an hour is the average of those steps, rounded down. Dust never reaches a room unless air flows there from its source's room | That with a steady source, a room's average for the shift is within 2% of the textbook equation for mixed rooms. A single hour can be further off |
-| A machine gives off dust while someone works at it, less what its own hood catches. Each worker takes in just the dust that's where they are, hour by hour with any swaps made, and their own share of the dust at their machine | Looking up the day's wind, weekday and workload, each machine's dustiness and each worker's closeness. Ten whole shifts are within 0.5% plus 0.01 mg/m³ of figures that figures/shifts.py works out without the program |
-| In a swap's hours, each of the two does the other's task, and at other times everyone does their own. Every hour has the same tasks and the same dust in each room, and whoever isn't swapped that day breathes just what they would have | That a game's rota shows those tasks, and that a day which an earlier build saved is read as having no swaps |
-| On every shift, everyone has their usual break, and nobody works a machine unless it's in their own week or their course is over. A course takes three days, and a game has at most two | What the handbook and a game's rota list as `trained_on`, and that a game's view shows its swaps and courses |
-| A game's view lists every sample, with the tasks that its wearer did. Its result is its wearer's exposure for that shift, and is withheld until the next day's shift is over, or the month is | Writing that as JSON |
-| Until the twentieth shift is over, two games that were played alike, and have the same `retry_of`, differ only in the results that are back, whatever their seeds. That covers a game's view, its line in the list, the air view, the rota, the review's refusal, and each move's reply or refusal. Swaps are the only move whose refusal depends on those results | That the routes send just those replies. Nothing checks how long a reply takes |
-| A game has the seed that it was given, or that of the game that it's a retry of, or else one that's drawn at random from 10¹⁵, which makes it a secret game | That every digit of a seed changes the month. Nothing rules out a faster way to find a seed than trying them all |
-| A retry starts on today's terms, with nothing done. The same moves in it are accepted or refused as in the game that it came from, and give everyone the same exposures. Starting a game changes no other, and nor does making a move in one or deleting it | That the two reviews then have the same figures, also for a game that an earlier build played, and that the game and the list show `retry_of` |
-| A secret game can't be retried until its month is over, and that refusal is always the same. No other game is refused for being unfinished | A retry's 400 and 404, and that a game which an earlier build saved is read as secret, with no `retry_of` |
-| The score is that of the worker with the highest average, and more dust for them never raises it. It's 50 or more just when nobody's average, rounded down to a µg/m³, is over 3 mg/m³ | The score's formula, and that choosing two booths by sampling beats one fixed guess at them. A lucky plan can still pass without a sample |
-| A new game passes just when its score is 70 or more, and nobody was over 3 mg/m³ on any of days 16 to 20. One on the old terms passes just when its score is 50 or more. The review has the game's own pass mark, and lists just those who were over in the last week, once each and in order | That a game which an earlier build saved is read as having the old terms, and that the handbook gives the new ones |
-| The review has that score, the worst-exposed worker, and everyone's exposure on each day. Each worker's sources add up to their average. The score and averages without swaps are those of the handbook's rota, with each day's controls | Which machine and route each share is credited to, the order of the lists, `hours_swapped`, and the review's other figures |
-| A move is accepted just when the month isn't over and it's allowed: a hood that's affordable and no worse than the last, up to two fans in openings of their own, any doors, swaps that fit the rota and have their evidence and training, a course that has a place or needs none, or today's shift with up to three different wearers. It changes only what it names, and a refused move changes nothing. The hoods never cost more than 3,000 | Which refusal is given, that moves which arrive together take turns, and that an accepted one outlasts a crash, a power cut or a full disk |
-| No route changes a saved game's seed, whether that's a secret one, its `retry_of`, its terms, or a day that was worked in it. Its owner can still delete the game | That a route makes the move that was asked for, and saves it |
-| A saved game can be opened or changed only as its owner, given that sign-in is right | That strangers can't tell that it exists, and that deleting an account deletes its games |
+| As much air leaves each room as enters it. A room's vents make up any difference | What fans, hoods, doors and wind do, that the vents carry what the pressures drive through them, and that the air view shows those flows |
+| No dust appears or vanishes during a shift. Each stream of air carries its share, and dust reaches a room only if air flows there from the dust's source | That with a steady source, a room's average for the shift is within 2% of the textbook equation for mixed rooms. A single hour can be further off |
+| A machine gives off dust while someone works at it, less what its own hood catches. Hour by hour, each worker takes in just the dust in their room, and their own share of the dust at their machine | Looking up the day's wind, weekday and workload, each machine's dustiness and each worker's closeness. Ten whole shifts are within 0.5% plus 0.01 mg/m³ of figures that figures/shifts.py works out without the program |
+| In a swap's hours, each of the two does the other's task, and at other times everyone does their own. Every hour keeps its tasks and its dust, and whoever isn't swapped that day breathes just what they would have | That a game's rota shows those tasks |
+| Everyone always has their usual break, and nobody works a machine unless it's in their own week or their course is over. A course takes three days, and a game has at most two | What the handbook and a game's rota list as `trained_on` |
+| A game's view lists every sample, with the tasks that its wearer did. The result is their exposure for that shift, and is withheld until the next day's shift is over, or the month is | That the view shows the right money, hoods, fans, doors, swaps, courses and `retry_of` |
+| Until the month is over, a game tells you nothing about its seed or anyone's exposure beyond its `retry_of` and the results that are back from the lab. That covers its view, its line in the list, the air view, the rota, the review's refusal, and each move's reply or refusal. No refusal depends on those results, except a swap's | No test checks whether the time that a reply takes gives a hint |
+| A new game has the seed that you gave, or the seed of the game that you retried, or else a secret one that's drawn at random from 10¹⁵ | That every digit of a seed changes the month. Nothing rules out a faster way to find a seed than trying them all |
+| A retry starts on today's terms, with nothing done. The same moves are accepted or refused as in the game that it came from, and give everyone the same exposures. Starting, playing or deleting one game changes no other | That the two reviews then have the same figures |
+| A secret game can't be retried until its month is over, and that refusal gives no hint. Any other game can be retried on any day, but every game from before there were retries counts as secret | A retry's 400 and 404 |
+| The score follows the worker with the highest average, and more dust for them never raises it. It's 50 or more just when nobody's average is over 3.000 mg/m³ | The score's formula, the score in the list of games, and that choosing two booths by sampling beats one fixed guess at them. A lucky plan can still pass without a sample |
+| A new game passes just when its score is 70 or more, and nobody was over 3 mg/m³ on any of days 16 to 20. One on the old terms passes just when its score is 50 or more. The review has the game's own pass mark, and lists just those who were over in the last week | That the handbook gives the new terms |
+| The review has the score, the worst-exposed worker, and everyone's exposure on each day. Each worker's sources add up to their average. The score and averages without swaps are those of the handbook's rota, with each day's hoods, fans and doors | Which machine and route each share is credited to, the order of the workers and their sources, `hours_swapped`, and the review's other figures |
+| A move is accepted just when the month isn't over and its rules allow it. It changes only what it names, and a refused move changes nothing. You can't spend over 3,000, use more than two fans or three samplers, work any day but today, or set a swap without its evidence and training | Which refusal is given, that moves which arrive together take turns, and that an accepted one outlasts a crash, a power cut or a full disk |
+| While a game exists, no route changes its seed, whether that's secret, its `retry_of`, its terms, or a day that was worked in it | That deleting a game removes it |
+| Only a game's owner can open or change it | That strangers can't tell that it exists, and that deleting an account deletes its games |
 | While the server has a join code, nobody is signed up unless their request's `code` equals it | Reading `JOIN_CODE` and refusing a short one, that the right code does let someone in, that the refusal is the same for any name, and that the code is in no reply or log |
 
-The proofs cover calls that return, so they don't rule out a panic, and those about saved games trust the store. The limit of 200 games for an account isn't proved, but is checked on every save.
+These gaps apply to the whole table:
+- **Requests and replies.** It's only tested that each route reads its request rightly, makes and saves the move that was asked for, and sends just the proved answer as JSON.
+- **Games from earlier builds.** The proofs are about this build. It's only tested that an older game keeps its terms and its days, is read as secret if it didn't save who picked its seed, and plays like its retry. A secret game from the very first build has a seed of only nine digits, which a player could find by trying them all.
+- **What's trusted.** The proofs trust sign-in and the store, and don't rule out a panic.
+
+The limit of 200 games for an account isn't proved, but is checked on every save.
