@@ -1259,3 +1259,36 @@ test "whatever fails, an accepted retry is kept, and one idempotency key starts 
     expect ann.get(first).body == before
   })
 }
+
+const probe_fans = `{"fans":[{"from":"sanding","to":"outdoors","speed":"high"},{"from":"assembly","to":"outdoors","speed":"high"}]}`
+const probed: List<Text> = ["ada", "ben", "fay"]
+
+// Plays a game on to the morning of a later day, in the way that gives most away: the doors are
+// shut, both fans blow out, and the same three people wear samplers on days 2 to 4.
+fn probe_until(player: TestClient, path: Str, morning: Int) {
+  for day in player.put("{path}/fans", probe_fans).int_at("today")..morning {
+    expect work(player, path, day, if 2 <= day <= 4 { probed } else { [] }).status() == 200
+  }
+}
+
+fn probe_review(player: TestClient, path: Str) -> Reply {
+  probe_until(player, path, 21)
+  player.get("{path}/review")
+}
+
+// A probe's nine results, in µg/m³.
+fn probe_results(game: Reply) -> List<Int> {
+  List.filled_by(9, at => micrograms(game, "samples.{at}.mg_m3"))
+}
+
+test "a given seed plays as it always has, and is in its review and its retry's" with scenarios {
+  with_server(() => {
+    ann = sign_up("ann")
+    path = new_game(ann, seed: 726_598_447_278)
+    review = probe_review(ann, path)
+    expect probe_results(ann.get(path))
+      == [3_405, 3_109, 7_518, 3_404, 2_823, 2_725, 3_334, 2_919, 8_157]
+    expect outcome(review) == `21 false "fay" 5.696` and review.int_at("seed") == 726_598_447_278
+    expect probe_review(ann, path_of(retry(ann, path))).body == review.body
+  })
+}
