@@ -1292,3 +1292,41 @@ test "a given seed plays as it always has, and is in its review and its retry's"
     expect probe_review(ann, path_of(retry(ann, path))).body == review.body
   })
 }
+
+// Whoever found a secret game's seed by searching could rehearse it, so there mustn't be one.
+test "a secret game has no seed, and keeps its factory across a crash" with scenarios {
+  options = each(`{}`, `{"seed":null}`)
+  with_server(() => {
+    ann = sign_up("ann")
+    path = path_of(ann.post("/games", options))
+    probe_until(ann, path, 6)
+    results = probe_results(ann.get(path))
+    kill()
+    start([])
+    expect probe_results(ann.get(path)) == results
+    expect refusal_of(ann.get("{path}/review")) == "409 month_not_over"
+    expect refusal_of(retry(ann, path)) == "409 month_not_over"
+
+    review = probe_review(ann, path)
+    expect review.json_at("seed") == "null" and ann.get(path).json_at("retry_of") == "null"
+    expect results == List.filled_by(9, at => micrograms_on(review, probed[at % 3], 2 + at / 3))
+  })
+}
+
+test "a secret factory lives on in its retries, still with no seed" with scenarios {
+  with_server(() => {
+    ann = sign_up("ann")
+    first = path_of(ann.post("/games", `{}`))
+    review = probe_review(ann, first)
+    second = path_of(retry(ann, first))
+    expect ann.delete(first).status() == 204
+    kill()
+    start([])
+
+    for path in [second, path_of(retry(ann, second))] {
+      again = probe_review(ann, path)
+      expect again.body == review.body and again.json_at("seed") == "null"
+      expect ann.get(path).json_at("retry_of") != "null"
+    }
+  })
+}
