@@ -1330,3 +1330,18 @@ test "a secret factory lives on in its retries, still with no seed" with scenari
     }
   })
 }
+
+// README.md's rule for telling which scores to grade.
+fn tutor_would_grade(player: TestClient, path: Str) -> Bool {
+  player.get("{path}/review").json_at("seed") == "null"
+    and player.get(path).json_at("retry_of") == "null"
+}
+
+test "a tutor can tell a secret game from a rehearsed one" with scenarios {
+  with_server(() => {
+    ann = sign_up("ann")
+    (secret, rehearsed) = (path_of(ann.post("/games", `{}`)), new_game(ann))
+    for path in [secret, rehearsed] { _ = idle_review(ann, path) }
+    expect tutor_would_grade(ann, secret) and not tutor_would_grade(ann, rehearsed)
+  })
+}
