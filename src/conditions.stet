@@ -14,6 +14,19 @@ pub const max_seed = 999_999_999_999_999
 const machine_percents: [Size; 6] = [25, 35, 50, 100, 200, 400]
 const worker_percents: [Size; 8] = [70, 80, 90, 100, 100, 110, 130, 190]
 
+// Picks a secret factory.
+pub fn draw() -> Seed {
+  // Each machine's workload on each day is a random number of its own, from 75 to 125. So however
+  // many of them a player learns, in however many games, they say nothing of the rest.
+  claim every day: Day, machine: Machine {
+    Random.below.calls.get(6 * (day - 1) + Int(machine)) is some(call)
+      and call.args.n == 51
+      and call.result == Conditions(result, day).workload[Int(machine)] - 75
+  }
+
+  Random.below(max_seed + 1)
+}
+
 pub type Conditions { dustiness: [Size; 6], closeness: [Size; 8], workload: [Size; 6] }
 
 // The machines and the workers keep their ways all month, but each day has its own workload.

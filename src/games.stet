@@ -5,7 +5,7 @@ import server/private_rows { Private }
 import server/verbs { Verbs }
 import ./access
 import ./air_view { AirView }
-import ./conditions { Seed, max_seed }
+import ./conditions { Seed }
 import ./controls { Fan, Hood }
 import ./factory { Door, Machine }
 import ./game { Game, Move }
@@ -37,8 +37,7 @@ pub fn add_routes(edit router: http.Router<Text>) {
 data NewGame is Json { seed: Seed?, retry_of: Text? }
 
 fn create(caller: SignedIn<Text>, request: Request, new: NewGame) -> Response {
-  // A few samples are enough to recognize a seed, and a seed tells everything. So unless the player
-  // gave it or has been shown it, it's drawn from far more seeds than they could try.
+  // Unless the player picked the factory or has been shown it, it's drawn for this game alone.
   claim before Game.new(seed, origin) {
     if new.retry_of is some(id) {
       new.seed is none and origin == :retry(id) and any access.game(_, _, asked) returned earlier {
@@ -47,10 +46,7 @@ fn create(caller: SignedIn<Text>, request: Request, new: NewGame) -> Response {
     } else if new.seed is some(given) {
       seed == given and origin is :given_seed
     } else {
-      origin is :secret_seed
-        and any Random.below(choices) returned drawn {
-          drawn == seed and choices >= 1_000_000_000_000_000
-        }
+      origin is :secret_seed and any conditions.draw() returned drawn { drawn == seed }
     }
   }
 
@@ -64,7 +60,7 @@ fn create(caller: SignedIn<Text>, request: Request, new: NewGame) -> Response {
     viewer = access.writer_for(tx)
     id = tx.new_id()
     started = match (new.seed, new.retry_of) {
-      (none, none) => Game(Random.below(max_seed + 1), :secret_seed)
+      (none, none) => Game(conditions.draw(), :secret_seed)
       (some(seed), none) => Game(seed, :given_seed)
       (none, some(earlier)) => replies.retry(earlier, access.game(state, viewer, earlier))
       (some(_), some(_)) => fail refusal.explain(:retry_with_seed)

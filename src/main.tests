@@ -8,7 +8,7 @@ import server/scenarios {
   start, wait,
 }
 import server/two_worlds
-import ./conditions { Conditions }
+import ./conditions { Conditions, Seed }
 import ./controls { Controls, Fan }
 import ./exposure
 import ./factory { Door, Machine, Space }
@@ -1343,5 +1343,33 @@ test "a tutor can tell a secret game from a rehearsed one" with scenarios {
     (secret, rehearsed) = (path_of(ann.post("/games", `{}`)), new_game(ann))
     for path in [secret, rehearsed] { _ = idle_review(ann, path) }
     expect tutor_would_grade(ann, secret) and not tutor_would_grade(ann, rehearsed)
+  })
+}
+
+// A way to start a game. The last two go by an earlier game, and ask for just what it showed.
+type Start = unseeded | seeded(Seed) | retrying(u8) | with_seed_of(u8)
+
+test "however games are started, a tutor grades just the first goes at new factories" (
+  starts: [Start; 5],
+) with scenarios {
+  set_time_limit(120s)
+  with_server(() => {
+    ann = sign_up("ann")
+    var paths = List<Text>(), reviews = List<Reply>()
+    for how in [Start.unseeded] + starts[..] {
+      options = match how {
+        :unseeded => `{}`
+        :seeded(seed) => "\{\"seed\":{seed}}"
+        :retrying(at) => "\{\"retry_of\":\"{id_of(paths[at % paths.size])}\"}"
+        :with_seed_of(at) => "\{\"seed\":{reviews[at % paths.size].json_at("seed")}}"
+      }
+
+      path = path_of(ann.post("/games", options))
+      review = idle_review(ann, path)
+      was_seen = reviews.any(earlier => earlier.json_at("workers") == review.json_at("workers"))
+      expect tutor_would_grade(ann, path) == (how is not :seeded(_) and not was_seen)
+      paths.push(path)
+      reviews.push(review)
+    }
   })
 }
