@@ -1,13 +1,13 @@
 # Notes
 
 ## Open questions
-- **Should a secret game be retried before its month is over?** The ticket lets any of my games be retried, but that would break rule 4: I could run the retry to its review, or sample other people in it, and go back to the first game knowing what everyone breathes. So for now, that retry gets 409 `month_not_over`. To allow it, rule 4 would have to change, or the first game would have to end.
+None.
 
 ## Rules that must always hold
 1. As much air leaves each room as enters it.
 2. Dust goes only where the air takes it, and none appears or vanishes on the way.
 3. A sampler tells me what its wearer met on that shift, and nothing else. I get the result two days later, and no sooner.
-4. Until the month is over, samplers are my only way to learn what anyone breathed. Then I see all of it, and where it came from.
+4. Until the month is over, samplers are my only way to learn what anyone breathed. Then I see all of it, and where it came from. In a new secret game, that holds however much computing I have, and however many games and accounts.
 5. My score follows the worst-exposed worker. Cleaner air for the others can't make up for them.
 6. I can't spend more than the budget, use more samplers or fans than there are, or work a day again.
 7. Nobody else can see or change my games, and a move that was accepted isn't lost.
@@ -17,7 +17,7 @@
 11. Swaps move people, never work. Every hour has the same tasks and the same dust in each room, and whoever isn't swapped breathes just what they would have.
 12. Nobody ever works a machine untrained, or loses their break.
 13. Until the month is over, neither a swap nor its refusal tells me anything about exposure that my results haven't.
-14. The same moves in a retry give the same results as in the game that it came from. Only the terms for passing may differ.
+14. The same moves in a retry give the same results as in the game that it came from, whichever build began that game. Only the terms for passing may differ.
 15. Nothing that I do in a retry changes the game that it came from.
 
 ## Other rules
@@ -27,7 +27,7 @@
 - A game that was begun while the pass mark was 50, finished or not, passes with 50 or more, whatever its last week was like. Its review gives that mark, and still lists who was over the limit. The handbook gives the terms for a new game.
 - Samplers are exact. The doubt in the game comes from who wasn't sampled, and from days that differ.
 - A game with a given seed is for practice, and its score isn't for grading, so it may be rehearsed. The same goes for a retry, whose factory I've already been shown or have chosen. Either can be retried on any day.
-- A game whose seed the server picked can be retried only once its month is over. So can any game that was begun before there were retries, since those didn't save who picked the seed.
+- A secret game can be retried only once its month is over. So can any game that was begun before there were retries, since those didn't save who picked the seed.
 - A retry's 400 comes first, then its 404, then `month_not_over`, and then the limit of 200 games. A null `seed` beside `retry_of` is as good as leaving it out.
 - Fans, doors and hoods stay as they're set from one shift to the next. Samplers are chosen for each shift, and cost nothing.
 - A hood works from the next shift, and can't be moved or sold. Going from an arm to a booth costs the difference, and ordering the hood that's already there is free.
@@ -42,8 +42,9 @@
 - A game that was begun before there were swaps can have swaps and courses too. Its earlier days were worked on the handbook's rota.
 - A shift's request names its day, and gets 409 if that isn't today. No move is accepted after day 20.
 - Every shift is eight hours, break included, and starts with clean air. Dust doesn't settle, and none comes back in from outdoors.
-- The handbook's rota and the wind are the same in every game. The seed picks how dusty each machine is, how close each worker stands, and each day's workload, which is within 25% of usual.
-- A seed is a whole number from 0, of up to fifteen digits. One that the server picked is drawn from all of those, so that a player can't try them all against their samples, and is shown only in the review.
+- The handbook's rota and the wind are the same in every game. What differs is how dusty each machine is, how close each worker stands, and each day's workloads.
+- In every factory, the machines have 25, 35, 50, 100, 200 and 400 percent of their usual dust, and the workers 70, 80, 90, 100, 100, 110, 130 and 190 percent of the usual closeness. Each machine's workload on each day is a whole percentage from 75 to 125. In a new secret factory, every order and every workload is as likely, whatever the others are.
+- A seed is a whole number from 0, of up to fifteen digits. One that an earlier build picked is shown only in the review.
 - If workers tie for worst, the review names the first in the handbook.
 - Once the month is over, the air view shows day 20, and a game's rota shows who was trained on day 20.
 - Deleting an account deletes its games.

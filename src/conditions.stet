@@ -1,6 +1,7 @@
 // What a player has to find out: which machines are dustiest, and who works closest to the dust.
 import random
-import ./factory { Day, Machine }
+import server/store
+import ./factory { Day, Machine, days_in_month }
 import ./rota { Worker }
 
 // Picks a factory's conditions. Games with the same seed play alike.
@@ -9,23 +10,10 @@ pub type Seed = Int where 0 <= it <= max_seed
 // As many digits as every reader of JSON keeps exactly, since a review's seed can be played again.
 pub const max_seed = 999_999_999_999_999
 
-// Each seed deals out the same percentages of the usual figures in its own order, so that every
-// factory has a bad machine and a bad habit to find.
+// Each factory is dealt the same percentages of the usual figures in its own order, so that every
+// one has a bad machine and a bad habit to find.
 const machine_percents: [Size; 6] = [25, 35, 50, 100, 200, 400]
 const worker_percents: [Size; 8] = [70, 80, 90, 100, 100, 110, 130, 190]
-
-// Picks a secret factory.
-pub fn draw() -> Seed {
-  // Each machine's workload on each day is a random number of its own, from 75 to 125. So however
-  // many of them a player learns, in however many games, they say nothing of the rest.
-  claim every day: Day, machine: Machine {
-    Random.below.calls.get(6 * (day - 1) + Int(machine)) is some(call)
-      and call.args.n == 51
-      and call.result == Conditions(result, day).workload[Int(machine)] - 75
-  }
-
-  Random.below(max_seed + 1)
-}
 
 pub type Conditions { dustiness: [Size; 6], closeness: [Size; 8], workload: [Size; 6] }
 
@@ -42,6 +30,82 @@ pub fn Conditions.new(seed: Seed, day: Day) -> Conditions {
   month.shuffle(edit dealt.closeness)
   for edit percent in dealt.workload { percent = 75 + today.below(51) }
   dealt
+}
+
+// A factory's conditions for the whole month. A seed can be found from a few samples, by searching,
+// so a new secret factory has none, and all of its figures are saved.
+pub type Deal { source: Source }
+
+pub Deal is store.Row {
+  version = 2
+  fn upgrade(take old: Seed) -> Deal { Deal(old) }  // Games used to save just a seed.
+}
+
+pub Deal is Equal
+
+type Source = seeded(Seed) | drawn(Figures)
+
+data Figures { dustiness: [Size; 6], closeness: [Size; 8], workloads: [[Size; 6]; days_in_month] }
+
+pub fn Deal.new(seed: Seed) -> Deal {
+  claim result.seed() == seed
+
+  Deal { source: :seeded(seed) }
+}
+
+// Deals a secret factory. It mustn't use the module `random`, whose numbers can be predicted.
+pub fn draw() -> Deal {
+  // Each machine's workload on each day is a random number of its own, from 75 to 125. So however
+  // many of them a player learns, in however many games, they say nothing of the rest.
+  claim every day: Day, machine: Machine {
+    Random.below.calls.get(6 * (day - 1) + Int(machine)) is some(call)
+      and call.args.n == 51
+      and call.result == result.conditions_on(day).workload[Int(machine)] - 75
+  }
+
+  claim every day: Day {
+    is_permutation(result.conditions_on(day).dustiness, [25, 35, 50, 100, 200, 400])
+      and is_permutation(result.conditions_on(day).closeness, [70, 80, 90, 100, 100, 110, 130, 190])
+  }
+
+  claim result.seed() is none
+
+  var workloads: [[Size; 6]; days_in_month] = [[0; 6]; days_in_month]
+  for at in 0..6 * days_in_month {
+    invariant Random.below.calls.size == at and every done, call in Random.below.calls {
+      call.args.n == 51 and call.result == workloads[done / 6][done % 6] - 75
+    }
+
+    workloads[at / 6][at % 6] = 75 + Random.below(51)
+  }
+
+  var dustiness = machine_percents, closeness = worker_percents
+  shuffle(edit dustiness)
+  shuffle(edit closeness)
+  Deal { source: :drawn(Figures { dustiness, closeness, workloads }) }
+}
+
+// Fisher and Yates's shuffle, which makes every order as likely.
+fn shuffle(edit percents: [Size]) {
+  claim is_permutation(percents, old percents)
+
+  for at in 1..percents.size { percents.swap(at, Random.below(at + 1)) }
+}
+
+// The seed that a player could give for this factory, if there is one.
+pub fn Deal.seed(self) -> Seed? {
+  if @source is :seeded(seed) { seed } else { none }
+}
+
+pub fn Deal.conditions_on(self, day: Day) -> Conditions {
+  match @source {
+    :seeded(seed) => Conditions(seed, day)
+    :drawn(figures) => Conditions {
+      dustiness: figures.dustiness,
+      closeness: figures.closeness,
+      workload: figures.workloads[day - 1],
+    }
+  }
 }
 
 // The micrograms that a machine gives off in an hour's work.

@@ -36,3 +36,39 @@ test "seed 7 deals what it always has" {
   // The saw's usual 1,200 mg an hour, at 400% for this factory and 124% for the day.
   expect Conditions(7, 8).dust_from(:rip_saw) == 5_952_000
 }
+
+// Answers with the digits of one number, so that counting tries each run of answers once.
+type Digits { left: Int }
+
+Digits is Random {
+  fn below(edit self, n: Int) -> Int {
+    digit = @left % n
+    @left /= n
+    digit
+  }
+
+  fn bytes(edit self, _n: Int) -> List<u8> { panic("a deal takes no bytes") }
+}
+
+test "a secret factory keeps its ways all month" (day: Day) {
+  deal = draw()
+  (first, later) = (deal.conditions_on(1), deal.conditions_on(day))
+  expect later.dustiness == first.dustiness and later.closeness == first.closeness
+  expect later.dustiness.sorted() == machine_percents
+    and later.closeness.sorted() == worker_percents
+  expect later.workload.all(percent => 75 <= percent <= 125)
+}
+
+test "each order of the machines, or of the workers, comes from just one run of random numbers" {
+  (size, orders) = each((6, 720), (8, 40_320))
+  var dealt = Set<List<Size>>()
+  for run in 0..orders {
+    // The 1 that's left over shows that there are no more runs than these.
+    var places: List<Size> = List.filled_by(size, at => at), digits = Digits { left: orders + run }
+    with Random = edit digits { shuffle(edit places) }
+    expect digits.left == 1
+    dealt.add(places)
+  }
+
+  expect dealt.size == orders
+}

@@ -1,7 +1,7 @@
-// One player's month at the factory. The seed and the exposures are private to this module, which
+// One player's month at the factory. The deal and the exposures are private to this module, which
 // gives out only what the player may know so far.
 import server/store
-import ./conditions { Conditions, Seed }
+import ./conditions { Deal }
 import ./controls { Controls, Fan, Hood }
 import ./exposure { Exposures }
 import ./factory { Day, Door, Machine, days_in_month }
@@ -37,23 +37,24 @@ pub fn Shift.without_swaps(self) -> Shift {
   }
 }
 
-// Where a game's seed came from. A retry has the id of the earlier game, which may be gone.
-pub type Origin = secret_seed | given_seed | retry(Text)
+// Where a game's factory came from. A retry has the id of the earlier game, which may be gone.
+pub type Origin = kept_secret | given_seed | retry(Text)
+pub Origin is store.Row { kept_secret as "secret_seed" }
 
 pub type Game {
-  seed: Seed,
+  deal: Deal,
   pub readonly controls: Controls,
   shifts: List<Shift>,
   terms: Terms = :score_alone,  // The default is for games that were saved before they had terms.
   pub readonly swaps: List<Swap> = [],
   pub readonly training: Training = Training(),
   // A game that was saved without this may have had a secret seed.
-  pub readonly origin: Origin = :secret_seed,
+  pub readonly origin: Origin = :kept_secret,
 }
   claim @shifts.size <= days_in_month
   claim every shift in @shifts { shift.sampled.size <= max_samplers }
   claim every method {
-    @seed == old @seed and @terms == old @terms and @origin == old @origin
+    @deal == old @deal and @terms == old @terms and @origin == old @origin
   }
   // A day that has been worked never changes.
   claim every method {
@@ -64,15 +65,15 @@ pub type Game {
     if (old self).has_safe_swaps() { @has_safe_swaps() }
   }
 
-pub Game is store.Row
+pub Game is store.Row { deal as "seed" }
 pub Game is Equal
 
-pub fn Game.new(seed: Seed, origin: Origin = :secret_seed) -> Game {
-  claim result.seed == seed and result.shifts.is_empty() and result.controls == Controls()
+pub fn Game.new(deal: Deal, origin: Origin = :kept_secret) -> Game {
+  claim result.deal == deal and result.shifts.is_empty() and result.controls == Controls()
   claim result.terms is :score_and_last_week and result.origin == origin
   claim result.swaps.is_empty() and result.training.courses.is_empty() and result.has_safe_swaps()
 
-  Game { seed, controls: Controls(), shifts: [], terms: terms.for_new_games, origin }
+  Game { deal, controls: Controls(), shifts: [], terms: terms.for_new_games, origin }
 }
 
 pub fn Game.retry_of(self) -> Text? {
@@ -81,13 +82,13 @@ pub fn Game.retry_of(self) -> Text? {
   if @origin is :retry(id) { id } else { none }
 }
 
-pub spec fn Game.is_secret(self) -> Bool { @origin is :secret_seed and @shifts.size < 20 }
+pub spec fn Game.is_secret(self) -> Bool { @origin is :kept_secret and @shifts.size < 20 }
 
-// The seed, or none while it's a secret. A retry's is no secret, since it came from this function.
-pub fn Game.known_seed(self) -> Seed? {
-  claim if @is_secret() { result is none } else { result == @seed }
+// The deal, or none while it's a secret. A retry's is no secret, since it came from this function.
+pub fn Game.known_deal(self) -> Deal? {
+  claim if @is_secret() { result is none } else { result == @deal }
 
-  if @origin is :secret_seed and @today() is not none { none } else { @seed }
+  if @origin is :kept_secret and @today() is not none { none } else { @deal }
 }
 
 // Whether the swaps fit the rota, and everyone in them is trained by today. It's not a claim on the
@@ -103,9 +104,9 @@ pub fn Game.today(self) -> Day? {
   Day.of(@shifts.size + 1)
 }
 
-// Whether this has an earlier game's seed and today's terms, and nothing has been done in it.
+// Whether this has an earlier game's factory and today's terms, and nothing has been done in it.
 pub spec fn Game.is_fresh_go_at(self, earlier: Game) -> Bool {
-  @seed == earlier.seed
+  @deal == earlier.deal
     and @terms is :score_and_last_week
     and identical(@controls, Controls())
     and @shifts.is_empty()
@@ -113,11 +114,11 @@ pub spec fn Game.is_fresh_go_at(self, earlier: Game) -> Bool {
     and @training.courses.is_empty()
 }
 
-// Whether this has an earlier game's seed, origin and terms, and every day that had been worked in
-// it.
+// Whether this has an earlier game's factory, origin and terms, and every day that had been worked
+// in it.
 pub fn Game.goes_on_from(self, earlier: Game) -> Bool {
   worked = earlier.shifts.size
-  @seed == earlier.seed
+  @deal == earlier.deal
     and @origin == earlier.origin
     and @terms == earlier.terms
     and @shifts.size >= worked
@@ -201,9 +202,13 @@ pub fn Game.play(edit self, move: Move) {
       and @shifts[day - 1].sampled == sampled
       and @shifts[day - 1].swaps == @swaps.filter(swap => swap.weekday == rota.weekday_of(day))
       and @shifts[day - 1].without_swaps().exposures
-        == exposure.simulate_shift(Conditions(old @seed, day), before, day, [])
-      and @shifts[day - 1].exposures
-        == exposure.simulate_shift(Conditions(old @seed, day), before, day, @shifts[day - 1].swaps)
+        == exposure.simulate_shift((old @deal).conditions_on(day), before, day, [])
+      and @shifts[day - 1].exposures == exposure.simulate_shift(
+        (old @deal).conditions_on(day),
+        before,
+        day,
+        @shifts[day - 1].swaps,
+      )
   }
 
   today = @today() else fail Refusal.month_is_over
@@ -228,7 +233,7 @@ pub fn Game.play(edit self, move: Move) {
 }
 
 fn Game.work(self, day: Day, sampled: List<Worker>) -> Shift {
-  hidden = Conditions(@seed, day)
+  hidden = @deal.conditions_on(day)
   made = @swaps.filter(swap => swap.weekday == rota.weekday_of(day))
   planned = exposure.simulate_shift(hidden, @controls, day)
   if made.is_empty() { return Shift { sampled, exposures: planned } }
@@ -317,21 +322,21 @@ spec fn are_reported(samples: [Sample], reported: [Report]) -> Bool {
   }
 }
 
-pub data Month { seed: Seed, terms: Terms, shifts: List<Shift> }
+pub data Month { deal: Deal, terms: Terms, shifts: List<Shift> }
 
 // All that was hidden, or none while there are still shifts to work.
 pub fn Game.reveal(self) -> Month? {
   claim (result is not none) == (@shifts.size == 20)
   claim if result is some(month) {
-    month.seed == @seed and month.terms == @terms and month.shifts == @shifts
+    month.deal == @deal and month.terms == @terms and month.shifts == @shifts
   }
 
-  if @today() is none { Month { seed: @seed, terms: @terms, shifts: @shifts } } else { none }
+  if @today() is none { Month { deal: @deal, terms: @terms, shifts: @shifts } } else { none }
 }
 
 // Whether two games are the same in all but their origins and their terms.
 pub spec fn Game.stands_like(self, other: Game) -> Bool {
-  @seed == other.seed
+  @deal == other.deal
     and identical(@controls, other.controls)
     and identical(@shifts, other.shifts)
     and @swaps == other.swaps
@@ -342,7 +347,7 @@ pub spec fn Game.stands_like(self, other: Game) -> Bool {
 pub proof fn retry_starts_alike(retry: Game, earlier: Game) {
   require retry.is_fresh_go_at(earlier)
 
-  claim retry.stands_like(Game(earlier.seed, earlier.origin))
+  claim retry.stands_like(Game(earlier.deal, earlier.origin))
 }
 
 // From then on, a move is refused in both for the same reason, or else leaves them alike again.

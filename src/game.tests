@@ -5,13 +5,13 @@ fn work_through(edit game: Game, last_day: Day) {
 }
 
 test "Monday's sample is back on Wednesday morning, and later controls don't alter it" {
-  var game = Game(1)
+  var game = Game(Deal(1))
   game.play(:work_shift(1, [:cleo]))
   expect game.today() == 2 and levels(game) == [none]
 
   game.play(:buy_hood(:belt_sander, :booth))
   game.play(:work_shift(2, [:cleo]))
-  met = exposure.simulate_shift(Conditions(1, 1), Controls(), 1)[Int(Worker.cleo)].level()
+  met = exposure.simulate_shift(Deal(1).conditions_on(1), Controls(), 1)[Int(Worker.cleo)].level()
   expect game.today() == 3 and levels(game) == [met, none]
 
   work_through(edit game, 3)
@@ -19,7 +19,7 @@ test "Monday's sample is back on Wednesday morning, and later controls don't alt
 }
 
 test "the last samples come back when the month ends, and then nothing can be changed" {
-  var game = Game(1)
+  var game = Game(Deal(1))
   work_through(edit game, 19)
   game.play(:work_shift(20, [:ada, :ben, :hana]))
   expect game.today() is none and levels(game).count(level => level is not none) == 3
@@ -28,7 +28,7 @@ test "the last samples come back when the month ends, and then nothing can be ch
 }
 
 test "a shift needs today's date, and up to three different workers" {
-  var game = Game(1)
+  var game = Game(Deal(1))
   work_through(edit game, 1)
   expect game.play(:work_shift(each(-1, 1, 3), [])) fails :wrong_day
   expect game.play(:work_shift(2, [:ada, :ben, :cleo, :dev])) fails :too_many_samplers
@@ -37,9 +37,9 @@ test "a shift needs today's date, and up to three different workers" {
 }
 
 test "a game that began on the old terms keeps them, and can't be swapped for one on the new" {
-  begun = Game { ..Game(1), terms: :score_alone }
+  begun = Game { ..Game(Deal(1)), terms: :score_alone }
   var game = copy begun
   work_through(edit game, 20)
   expect game.reveal()?.terms == Terms.score_alone and game.goes_on_from(begun)
-  expect not Game(1).goes_on_from(begun) and not begun.goes_on_from(Game(1))
+  expect not Game(Deal(1)).goes_on_from(begun) and not begun.goes_on_from(Game(Deal(1)))
 }

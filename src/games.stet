@@ -5,7 +5,7 @@ import server/private_rows { Private }
 import server/verbs { Verbs }
 import ./access
 import ./air_view { AirView }
-import ./conditions { Seed }
+import ./conditions { Deal, Seed }
 import ./controls { Fan, Hood }
 import ./factory { Door, Machine }
 import ./game { Game, Move }
@@ -38,15 +38,15 @@ data NewGame is Json { seed: Seed?, retry_of: Text? }
 
 fn create(caller: SignedIn<Text>, request: Request, new: NewGame) -> Response {
   // Unless the player picked the factory or has been shown it, it's drawn for this game alone.
-  claim before Game.new(seed, origin) {
+  claim before Game.new(deal, origin) {
     if new.retry_of is some(id) {
       new.seed is none and origin == :retry(id) and any access.game(_, _, asked) returned earlier {
-        asked == id and earlier.known_seed() == seed
+        asked == id and earlier.known_deal() == deal
       }
     } else if new.seed is some(given) {
-      seed == given and origin is :given_seed
+      deal.seed() == given and origin is :given_seed
     } else {
-      origin is :secret_seed and any conditions.draw() returned drawn { drawn == seed }
+      origin is :kept_secret and any conditions.draw() returned drawn { drawn == deal }
     }
   }
 
@@ -60,8 +60,8 @@ fn create(caller: SignedIn<Text>, request: Request, new: NewGame) -> Response {
     viewer = access.writer_for(tx)
     id = tx.new_id()
     started = match (new.seed, new.retry_of) {
-      (none, none) => Game(conditions.draw(), :secret_seed)
-      (some(seed), none) => Game(seed, :given_seed)
+      (none, none) => Game(conditions.draw(), :kept_secret)
+      (some(seed), none) => Game(Deal(seed), :given_seed)
       (none, some(earlier)) => replies.retry(earlier, access.game(state, viewer, earlier))
       (some(_), some(_)) => fail refusal.explain(:retry_with_seed)
     }

@@ -26,7 +26,7 @@ import ./state { database }
 //   what's in an index, and `==` can confirm an exact guess.
 claim never uses private_rows.read_as except [access.viewer_for, access.writer_for]
 
-// Every game is started by the route whose claim says where its seed comes from.
+// Every game is started by the route whose claim says where its factory comes from.
 claim never uses game.Game.new except [games.create]
 
 // Every sign-up goes through the route whose claim says that it takes the join code.

@@ -449,30 +449,17 @@ test "one bad day fails a month only if it's in the last week" with scenarios {
   })
 }
 
-test "the server picks a new seed for each game, and the review gives the one it played"
-    with scenarios {
+test "the server deals a new factory for each secret game" with scenarios {
   with_server(() => {
     ann = sign_up("ann")
-    reviews =
-      List.filled_by(2, _ => idle_review(ann, "/games/" + ann.post("/games", `{}`).text_at("id")))
-    expect reviews[0].int_at("seed") != reviews[1].int_at("seed")
-    expect idle_review(ann, new_game(ann, reviews[0].int_at("seed"))).body == reviews[0].body
-  })
-}
-
-// One day's samples are enough to tell seeds apart, and a core tries a billion in a minute.
-test "a secret seed isn't among those that a player could try in an evening" with scenarios {
-  with_server(() => {
-    ann = sign_up("ann")
-    reviews =
-      List.filled_by(3, _ => idle_review(ann, "/games/" + ann.post("/games", `{}`).text_at("id")))
-    expect reviews.any(review => review.int_at("seed") > 1_000_000_000_000)
+    reviews = List.filled_by(2, _ => idle_review(ann, path_of(ann.post("/games", `{}`))))
+    expect reviews[0].body != reviews[1].body
   })
 }
 
 // This finds each route by itself, and compares headers too. The player is the outsider here, and
 // it takes someone who can tell the worlds apart, so her teacher props a different door in each.
-test "no route tells a player her seed, or a sample that's at the lab" with scenarios {
+test "no route tells a player about her factory, or a sample that's at the lab" with scenarios {
   // The next shift is the last, and is meant to tell her both.
   two_worlds.run(with_server, except: ["POST /games/:id/shifts"], scene: worlds => {
     (teacher, ann) = (sign_up("teacher"), sign_up("ann"))

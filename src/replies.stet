@@ -28,7 +28,7 @@ pub fn retry(earlier_id: Str, earlier: Game) -> Game {
     result.is_fresh_go_at(earlier) and result.retry_of() == earlier_id
   }
 
-  Game(earlier.known_seed() else fail refusal.explain(:too_soon_to_retry), :retry(earlier_id))
+  Game(earlier.known_deal() else fail refusal.explain(:too_soon_to_retry), :retry(earlier_id))
 }
 
 // Makes a move, and returns the game as it then stands.

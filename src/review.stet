@@ -1,6 +1,6 @@
 // The final review: every worker's exposure, and where it came from.
 import json { Json }
-import ./conditions { Conditions, Seed }
+import ./conditions { Conditions, Deal }
 import ./controls { Controls }
 import ./exposure { Milligrams, Route }
 import ./factory { Machine, Space }
@@ -19,12 +19,12 @@ pub data Review {
   worst_mg_m3: Milligrams,
   worst_if_nothing_done_mg_m3: Milligrams,
   factory_average_mg_m3: Milligrams,
-  seed: Int,
+  seed: Int?,
   machines: List<MachineReview>,
   workers: List<WorkerReview>,  // The most exposed comes first.
 }
 
-pub Review is Json
+pub Review is Json { writes_null = true }
 
 pub data MachineReview { machine: Machine, percent_of_usual_dust: Int }
 
@@ -43,6 +43,7 @@ pub data WorkerReview {
 pub data Source { machine: Machine, made_in: Space, route: Route, mg_m3: Milligrams }
 
 pub fn Review.new(month: Month) -> Review {
+  claim result.seed == month.deal.seed()
   claim result.score == Score(month.shifts).points
   claim result.score_without_swaps == Score(without_swaps(month.shifts)).points
   claim match month.terms {
@@ -82,7 +83,7 @@ pub fn Review.new(month: Month) -> Review {
   scored = Score(month.shifts)
   unswapped = Score(without_swaps(month.shifts))
   over_limit_in_last_week = score.over_limit_in_last_week(month.shifts)
-  hidden = Conditions(month.seed, 1)
+  hidden = month.deal.conditions_on(1)
   Review {
     score: scored.points,
     score_without_swaps: unswapped.points,
@@ -91,9 +92,9 @@ pub fn Review.new(month: Month) -> Review {
     over_limit_in_last_week,
     worst_worker: scored.worst,
     worst_mg_m3: highest_average(scored),
-    worst_if_nothing_done_mg_m3: highest_average(Score(untouched_month(month.seed))),
+    worst_if_nothing_done_mg_m3: highest_average(Score(untouched_month(month.deal))),
     factory_average_mg_m3: Milligrams.units(scored.averages.sum() / scored.averages.size),
-    seed: month.seed,
+    seed: month.deal.seed(),
     machines: Machine.all.map(machine => {
       MachineReview { machine, percent_of_usual_dust: hidden.dustiness_of(machine) }
     }),
@@ -132,12 +133,12 @@ fn highest_average(scored: Score) -> Milligrams {
 }
 
 // The same month, with no hoods, no fans, no swaps and every door shut.
-fn untouched_month(seed: Seed) -> List<Shift> {
+fn untouched_month(deal: Deal) -> List<Shift> {
   List.filled_by(factory.days_in_month, at => {
     day = at + 1
     Shift {
       sampled: [],
-      exposures: exposure.simulate_shift(Conditions(seed, day), Controls(), day),
+      exposures: exposure.simulate_shift(deal.conditions_on(day), Controls(), day),
     }
   })
 }

@@ -1,3 +1,4 @@
+import ./conditions { Seed }
 import ./game { Game }
 import ./plans { Plan }
 import ./swaps { Swap }
@@ -5,7 +6,7 @@ import ./terms { Terms }
 
 // Plays a month with one plan, and a sampler on everyone in turn.
 fn finished_game(seed: Seed, plan: Plan) -> Game {
-  var played = Game(seed)
+  var played = Game(Deal(seed))
   allowed = plan.controls()
   for machine, hood in allowed.hoods { played.play(:buy_hood(machine, hood)) }
   played.play(:set_fans(allowed.fans))
@@ -65,7 +66,7 @@ test "the review's figures, for a month that's made up by hand" {
   // Ada is at the limit every day. Ben has a single day just over it, and Hana breathes nothing.
   var shifts = List.filled(20, shift_of([3_000, 1_000, 2_000, 500, 400, 300, 200, 0]))
   shifts[4] = shift_of([3_000, 3_001, 2_000, 500, 400, 300, 200, 0])
-  review = Review(Month { seed: 7, terms: :score_alone, shifts })
+  review = Review(Month { deal: Deal(7), terms: :score_alone, shifts })
 
   expect review.score == 50 and review.passed and review.worst_mg_m3 == 3
   expect review.factory_average_mg_m3 == 0.937  // 7.5 over eight workers, rounded down
@@ -107,7 +108,7 @@ test "each pass mark is exact, and only the new terms count a bad last day" {
 
   var shifts = List.filled(20, shift_of([adas, 0, 0, 0, 0, 0, 0, 0]))
   shifts[19] = shift_of([adas, bens, 0, 0, 0, 0, 0, 0])
-  review = Review(Month { seed: 7, terms, shifts })
+  review = Review(Month { deal: Deal(7), terms, shifts })
   expect review.score == score and review.passed == passed
 }
 
@@ -132,7 +133,7 @@ test "whatever was done, the review compares it with the same month left alone" 
 
 // Plays a month in which the doors change every day, and the swaps are made from day 3.
 fn restless_month(wanted: List<Swap>) -> Review {
-  var played = Game(7)
+  var played = Game(Deal(7))
   while played.today() is some(day) {
     played.play(:prop_doors(factory.Door.all.filter(door => (Int(door) + day) % 3 == 0)))
     if day == 3 { played.play(:set_swaps(wanted)) }

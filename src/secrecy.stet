@@ -1,8 +1,8 @@
 // Proves that samplers are the only way to learn anything before the review. Each proof takes two
-// games that were played alike, whatever their seeds and their exposures, and compares the replies.
-// Nothing calls this code.
+// games that were played alike, whatever their factories and their exposures, and compares the
+// replies. Nothing calls this code.
 import error
-import ./conditions { Seed }
+import ./conditions { Deal }
 import ./game { Game, Move, Origin }
 import ./game_view { GameSummary, GameView }
 import ./replies
@@ -22,9 +22,9 @@ fn retry_outcome(id: Str, game: Game) -> Outcome<Game> {
   :replied(replies.retry(id, game) catch refusal { return :refused(refusal) })
 }
 
-// New games start alike, whoever picked their seeds.
-pub proof fn seed_is_hidden(seed: Seed, other: Seed, origin: Origin, its_origin: Origin) {
-  spec a = Game(seed, origin)
+// New games start alike, whoever picked their factories.
+pub proof fn deal_is_hidden(deal: Deal, other: Deal, origin: Origin, its_origin: Origin) {
+  spec a = Game(deal, origin)
   spec b = Game(other, its_origin)
   claim if a.retry_of() == b.retry_of() { a.was_played_like(b) and a.has_results_like(b) }
 }
@@ -32,8 +32,8 @@ pub proof fn seed_is_hidden(seed: Seed, other: Seed, origin: Origin, its_origin:
 // Until a secret game's month is over, there's no second game in its factory to learn from, and the
 // refusal is always the same.
 pub fn retry_gives_no_hint(id: Str, a: Game, b: Game) -> ProofOnly<Bool> fails nothing {
-  proved require a.origin is :secret_seed and a.today() is not none
-  proved require b.origin is :secret_seed and b.today() is not none
+  proved require a.origin is :kept_secret and a.today() is not none
+  proved require b.origin is :kept_secret and b.today() is not none
 
   claim result
 

@@ -46,7 +46,7 @@ pub State is saved_state.Stored {
     })
 
     kept_only_goes_on =
-      tx.keeps_rule("a game keeps its seed, origin and terms, and the days worked", only_goes_on)
+      tx.keeps_rule("a game keeps its factory, origin and terms, and the days worked", only_goes_on)
     proved require kept_only_goes_on
 
     tx.guard_rule(
