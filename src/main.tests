@@ -572,6 +572,33 @@ test "an old session needs the password to delete the account" with scenarios {
   })
 }
 
+fn leave(member: TestClient, body: Str) -> Reply { member.call("DELETE", "/me", body) }
+
+test "someone who has just joined needs the password to delete the account" with scenarios {
+  with_server(() => {
+    ann = sign_up("ann")
+    path = new_game(ann)
+    expect refusal_of(leave(ann, `{"password":"not the password"}`)) == "403 bad_password"
+    expect refusal_of(ann.delete("/me")) == "403 bad_password"
+    expect ann.get(path).status() == 200
+
+    expect leave(ann, `{"password":"ann password"}`).status() == 204
+    expect ann.get(path).status() == 401 and try_logging_in("ann").status() == 401
+  })
+}
+
+test "so does someone who has just logged in, and it has to be text" with scenarios {
+  with_server(() => {
+    _ = sign_up("bo")
+    bo = log_in("bo")
+    for body in [`{"password":null}`, `{"password":7}`] {
+      expect refusal_of(leave(bo, body)) == "403 bad_password"
+    }
+
+    expect try_logging_in("bo").status() == 200
+  })
+}
+
 test "deleting an account takes its games off the disk, and nobody else's" with scenarios {
   with_server(() => {
     (ann, bo) = (sign_up("ann"), sign_up("bo"))
