@@ -33,6 +33,9 @@ claim never uses game.Game.new except [games.create]
 claim never uses members.sign_up_by_name except [accounts.join]
 claim never uses account.sign_up_with_rules except [members.sign_up_by_name]
 
+// No account is removed, except by the route that's tested to need its password.
+claim never uses members.remove_account except [accounts.leave]
+
 fn add_routes(edit router: http.Router<Text>) {
   accounts.add_routes(edit router)
   games.add_routes(edit router)

@@ -599,6 +599,42 @@ test "so does someone who has just logged in, and it has to be text" with scenar
   })
 }
 
+// What might be sent in place of the right password.
+type Guess = as_text(Text) | as_json(json.Sample) | as_whole_body(Text)
+
+// Seconds since logging in. The clock may have been set back.
+type SessionAge = Int where -3_600 <= it <= 3_600
+
+test "at any time, only its password deletes an account, and a refusal loses nothing" (
+  guess: Guess,
+  age: SessionAge,
+  logs_in_again: Bool,
+) with scenarios {
+  set_time_limit(120s)
+  with_server(() => {
+    joined = sign_up("ann")
+    ann = if logs_in_again { log_in("ann") } else { joined }
+    started = ann.post("/games", `{}`)
+    scenarios.move_clock(Duration.from_seconds(age))
+    body = match guess {
+      :as_text(text) => json.object().put("password", text).finish()
+      :as_json(value) => json.object().put("password", value.tree()).finish()
+      :as_whole_body(text) => text
+    }
+
+    reply = leave(ann, body)
+    if body == `{"password":"ann password"}` {
+      expect reply.status() == 204
+    } else {
+      expect refusal_of(reply) == "403 bad_password"
+      expect ann.get(path_of(started)).body == started.body
+      expect leave(ann, `{"password":"ann password"}`).status() == 204
+    }
+
+    expect try_logging_in("ann").status() == 401
+  })
+}
+
 test "deleting an account takes its games off the disk, and nobody else's" with scenarios {
   with_server(() => {
     (ann, bo) = (sign_up("ann"), sign_up("bo"))
