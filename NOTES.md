@@ -19,6 +19,7 @@ None.
 13. Until the month is over, neither a swap nor its refusal tells me anything about exposure that my results haven't.
 14. The same moves in a retry give the same results as in the game that it came from, whichever build began that game. Only the terms for passing may differ.
 15. Nothing that I do in a retry changes the game that it came from.
+16. Nobody deletes my account without its password.
 
 ## Other rules
 - A month is twenty working days, with one shift on each. The lab counts working days too, so Friday's sample is back on Tuesday morning. The exception is day 20's samples, which come back with the review, as soon as that shift is over.
@@ -47,7 +48,7 @@ None.
 - A seed is a whole number from 0, of up to fifteen digits. One that an earlier build picked is shown only in the review.
 - If workers tie for worst, the review names the first in the handbook.
 - Once the month is over, the air view shows day 20, and a game's rota shows who was trained on day 20.
-- Deleting an account deletes its games.
+- Deleting an account deletes its games. A request for that whose body can't be read gets the same 403 as a missing password. After five wrong passwords, each further try has to wait its turn. A missing one doesn't count.
 - A join code has to match exactly, capitals included. A missing or wrong one gets the same 403, whether or not the name is taken, and so does a body that can't be read. Without `JOIN_CODE`, anyone may join, and any `code` is ignored.
 - Wrong join codes aren't limited.
 - Whoever may join can make any number of accounts, at up to 600 an hour from one address.

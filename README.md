@@ -52,7 +52,8 @@ api $url/games --json "{\"retry_of\":\"${game##*/}\"}"
 | Route | What it does |
 |-|-|
 | `GET /factory` | The handbook: rooms, doors, machines, prices, each worker's rota and training, each day's wind, the rules for swaps and the terms for passing. It needs no account |
-| `POST /join`, `POST /login`, `POST /logout`, `DELETE /me` | Accounts. Joining needs a `code` too, if the server has one |
+| `POST /join`, `POST /login`, `POST /logout` | Accounts. Joining needs a `code` too, if the server has one |
+| `DELETE /me` | Deletes your account and its games. Always send `{"password":"your password"}`, however lately you logged in. One that's wrong, missing, null or not text gets 403 `bad_password`, and you keep everything |
 | `POST /games` | Starts a game. Give a class the same `seed`, which anyone who knows it can rehearse. Send `{}` or a null `seed` for a secret factory. Or send `retry_of`, with the id of one of your games, for another go at its factory |
 | `GET /games`, `GET /games/:id`, `DELETE /games/:id` | Your games. A sample's `mg_m3` is null while it's at the lab, and its `tasks` are what its wearer really did |
 | `POST /games/:id/hoods` | Buys an `arm` or a `booth` for a machine |
@@ -106,6 +107,7 @@ The factory and its figures are invented, so don't use them to assess a real wor
 | A move is accepted just when the month isn't over and its rules allow it. It changes only what it names, and a refused move changes nothing. You can't spend over 3,000, use more than two fans or three samplers, work any day but today, or set a swap without its evidence and training | Which refusal is given, that moves which arrive together take turns, and that an accepted one outlasts a crash, a power cut or a full disk |
 | While a game exists, no route changes its factory, whether that's secret, its `retry_of`, its terms, or a day that was worked in it | That deleting a game removes it |
 | Only a game's owner can open or change it | That strangers can't tell that it exists, and that deleting an account deletes its games |
+| No route but `DELETE /me` removes an account | That it needs the right password, at any time after logging in, and the limit on wrong ones |
 | While the server has a join code, nobody is signed up unless their request's `code` equals it | Reading `JOIN_CODE` and refusing a short one, that the right code does let someone in, that the refusal is the same for any name, and that the code is in no reply or log |
 
 These gaps apply to the whole table:

@@ -539,6 +539,11 @@ fn set_up_customer(name: Str) -> Customer {
   for day in 1..=20 { _ = work(owner, finished, day) }
   _ = owner.get("{finished}/review")
   expect retry(owner, finished).status() == 201
+
+  // The twin has the owner's password, so that a copy of this request works for the owner too.
+  joined = anonymous().post("/join", "name={name}2&password={name}+password", :form)
+  twin = as_user("{name}2").with_login(joined)
+  expect leave(twin, json.object().put("password", "{name} password").finish()).status() == 204
   Customer { people: [owner], leavers: [(spare, spare.new_request("POST", "/logout", ""))] }
 }
 
@@ -602,6 +607,8 @@ test "so does someone who has just logged in, and it has to be text" with scenar
 // What might be sent in place of the right password.
 type Guess = as_text(Text) | as_json(json.Sample) | as_whole_body(Text)
 
+data Leaving is json.Json { password: Text }
+
 // Seconds since logging in. The clock may have been set back.
 type SessionAge = Int where -3_600 <= it <= 3_600
 
@@ -623,7 +630,7 @@ test "at any time, only its password deletes an account, and a refusal loses not
     }
 
     reply = leave(ann, body)
-    if body == `{"password":"ann password"}` {
+    if json.try_decode<Leaving>(body)?.password == "ann password" {
       expect reply.status() == 204
     } else {
       expect refusal_of(reply) == "403 bad_password"
@@ -635,6 +642,20 @@ test "at any time, only its password deletes an account, and a refusal loses not
   })
 }
 
+test "after five wrong passwords, a guesser has to wait, even in a new session" with scenarios {
+  with_server(() => {
+    ann = sign_up("ann")
+    had_to_wait = List.filled_by(7, _ => {
+      began = Clock.monotonic()
+      expect refusal_of(leave(ann, `{"password":"a guess"}`)) == "403 bad_password"
+      Clock.monotonic() - began > 1s
+    })
+
+    expect had_to_wait == [false, false, false, false, false, true, true]
+    expect leave(ann, `{"password":"ann password"}`).status() == 204
+  })
+}
+
 test "deleting an account takes its games off the disk, and nobody else's" with scenarios {
   with_server(() => {
     (ann, bo) = (sign_up("ann"), sign_up("bo"))
@@ -642,7 +663,7 @@ test "deleting an account takes its games off the disk, and nobody else's" with 
     kept = new_game(bo)
     expect scenarios.stored_rows("games").size == 3
 
-    expect ann.delete("/me").status() == 204
+    expect leave(ann, `{"password":"ann password"}`).status() == 204
     wait(1m)
     expect scenarios.stored_rows("games").size == 1 and bo.get(kept).status() == 200
   })
