@@ -37,11 +37,13 @@ test "seed 7 deals what it always has" {
   expect Conditions(7, 8).dust_from(:rip_saw) == 5_952_000
 }
 
-// Answers with the digits of one number, so that counting tries each run of answers once.
-type Digits { left: Int }
+// Answers with the digits of one number, so that counting tries each run of answers once. A
+// workload's draw takes no digit.
+type Digits { left: Int, for_workloads: Int = 0 }
 
 Digits is Random {
   fn below(edit self, n: Int) -> Int {
+    if n == 51 { return @for_workloads }
     digit = @left % n
     @left /= n
     digit
@@ -71,4 +73,23 @@ test "each order of the machines, or of the workers, comes from just one run of 
   }
 
   expect dealt.size == orders
+}
+
+fn shuffled(percents: [Size], run: Int) -> List<Size> {
+  var dealt = copy percents
+  with Random = Digits { left: run } { shuffle(edit dealt) }
+  dealt
+}
+
+test "a secret factory's two orders depend neither on each other nor on its workloads" (
+  machines: u16,
+  workers: u16,
+  workload: u8,
+) {
+  var digits = Digits { left: machines % 720 + 720 * Int(workers), for_workloads: workload % 51 }
+  with Random = edit digits {
+    dealt = draw().conditions_on(1)
+    expect dealt.dustiness == shuffled(machine_percents, machines)
+    expect dealt.closeness == shuffled(worker_percents, workers)
+  }
 }
