@@ -8,7 +8,7 @@ import ./rota { Worker }
 pub type Seed = Int where 0 <= it <= max_seed
 
 // As many digits as every reader of JSON keeps exactly, since a review's seed can be played again.
-pub const max_seed = 999_999_999_999_999
+const max_seed = 999_999_999_999_999
 
 // Each factory is dealt the same percentages of the usual figures in its own order, so that every
 // one has a bad machine and a bad habit to find.
@@ -31,6 +31,17 @@ pub fn Conditions.new(seed: Seed, day: Day) -> Conditions {
   for edit percent in dealt.workload { percent = 75 + today.below(51) }
   dealt
 }
+
+// The micrograms that a machine gives off in an hour's work.
+pub fn Conditions.dust_from(self, machine: Machine) -> Size {
+  1_000 * machine.usual_dust * @dustiness_of(machine) * @workload[Int(machine)] / (100 * 100)
+}
+
+// A machine's dust over the month, as a percentage of the handbook's figure.
+pub fn Conditions.dustiness_of(self, machine: Machine) -> Size { @dustiness[Int(machine)] }
+
+// How much of a machine's dust a worker at it meets, as a percentage of what most people would.
+pub fn Conditions.closeness_of(self, worker: Worker) -> Size { @closeness[Int(worker)] }
 
 // A factory's conditions for the whole month. A seed can be found from a few samples, by searching,
 // so a new secret factory has none, and all of its figures are saved.
@@ -107,14 +118,3 @@ pub fn Deal.conditions_on(self, day: Day) -> Conditions {
     }
   }
 }
-
-// The micrograms that a machine gives off in an hour's work.
-pub fn Conditions.dust_from(self, machine: Machine) -> Size {
-  1_000 * machine.usual_dust * @dustiness_of(machine) * @workload[Int(machine)] / (100 * 100)
-}
-
-// A machine's dust over the month, as a percentage of the handbook's figure.
-pub fn Conditions.dustiness_of(self, machine: Machine) -> Size { @dustiness[Int(machine)] }
-
-// How much of a machine's dust a worker at it meets, as a percentage of what most people would.
-pub fn Conditions.closeness_of(self, worker: Worker) -> Size { @closeness[Int(worker)] }
