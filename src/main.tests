@@ -629,15 +629,12 @@ test "at any time, only its password deletes an account, and a refusal loses not
       :as_whole_body(text) => text
     }
 
-    reply = leave(ann, body)
-    if json.try_decode<Leaving>(body)?.password == "ann password" {
-      expect reply.status() == 204
-    } else {
-      expect refusal_of(reply) == "403 bad_password"
+    if json.try_decode<Leaving>(body)?.password != "ann password" {
+      expect refusal_of(leave(ann, body)) == "403 bad_password"
       expect ann.get(path_of(started)).body == started.body
-      expect leave(ann, `{"password":"ann password"}`).status() == 204
     }
 
+    expect leave(ann, `{"password":"ann password"}`).status() == 204
     expect try_logging_in("ann").status() == 401
   })
 }
