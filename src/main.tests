@@ -100,6 +100,23 @@ test "hoods, fans and doors outlast a crash, and a refused move changes nothing"
   })
 }
 
+test "a booth takes an arm's place for the difference in price, and works that day" with scenarios {
+  with_server(() => {
+    ann = sign_up("ann")
+    path = aired_game(ann, seed: 148)
+    _ = work(ann, path, 1)
+    _ = work(ann, path, 2, ["dev"])
+    expect buy(ann, path, "hand_sander", "arm").int_at("money_left") == 2_400
+    _ = work(ann, path, 3, ["dev"])
+    expect buy(ann, path, "hand_sander", "booth").int_at("money_left") == 1_500
+    expect ann.get(path).json_at("hoods") == `[{"machine":"hand_sander","hood":"booth"}]`
+
+    _ = work(ann, path, 4, ["dev"])
+    back = work(ann, path, 5)
+    expect List.filled_by(3, at => micrograms(back, "samples.{at}.mg_m3")) == [2_389, 2_468, 662]
+  })
+}
+
 test "a move that asks for more than there is gets its own refusal" with scenarios {
   with_server(() => {
     ann = sign_up("ann")
@@ -568,6 +585,24 @@ test "nobody else can tell that Ann has a game" with scenarios {
   })
 }
 
+test "logging out ends just that session, even across a restart" with scenarios {
+  with_server(() => {
+    first = sign_up("cy")
+    path = new_game(first)
+    second = log_in("cy")
+    expect first.post("/logout", "").status() == 204
+    expect first.get(path).status() == 401 and second.get(path).status() == 200
+
+    kill()
+    start([])
+    expect first.get(path).status() == 401 and second.get(path).status() == 200
+  })
+}
+
+test "anyone can ask whether the server is up" with scenarios {
+  with_server(() => { expect anonymous().get("/healthz").status() == 200 })
+}
+
 test "an old session needs the password to delete the account" with scenarios {
   with_server(() => {
     ann = sign_up("ann")
@@ -650,6 +685,28 @@ test "after five wrong passwords, a guesser has to wait, even in a new session" 
 
     expect had_to_wait == [false, false, false, false, false, true, true]
     expect leave(ann, `{"password":"ann password"}`).status() == 204
+  })
+}
+
+test "a missing password doesn't count as a guess" with scenarios {
+  with_server(() => {
+    cy = sign_up("cy")
+    began = Clock.monotonic()
+    for _ in 0..6 { expect refusal_of(cy.delete("/me")) == "403 bad_password" }
+    expect refusal_of(leave(cy, `{"password":"a guess"}`)) == "403 bad_password"
+    expect Clock.monotonic() - began < 1s
+  })
+}
+
+test "whoever takes a deleted account's name gets none of its games or sessions" with scenarios {
+  with_server(() => {
+    gone = sign_up("cy")
+    path = new_game(gone)
+    expect leave(gone, `{"password":"cy password"}`).status() == 204
+
+    newcomer = sign_up("cy")
+    expect newcomer.get("/games").json_at("games") == "[]" and newcomer.get(path).status() == 404
+    expect gone.get("/games").status() == 401 and gone.get(path).status() == 401
   })
 }
 
@@ -949,6 +1006,31 @@ test "a swap needs a high result for its worker, and then training for both" wit
   })
 }
 
+test "a cover's own high result is evidence for them, once it's back" with scenarios {
+  (covers_dev, result, on_day_7) = each((true, "1.843", 200), (false, "1.204", 409))
+  with_server(() => {
+    ann = sign_up("ann")
+    path = aired_game(ann, seed: 148)
+    _ = book(ann, path, "hana", "hand_sander")
+    _ = work(ann, path, 1)
+    _ = work(ann, path, 2, ["dev"])
+    expect work(ann, path, 3).json_at("samples.0.mg_m3") == "2.389"
+    if covers_dev {
+      expect set_swaps(ann, path, [covering(:hana, :dev, [1, 2, 3, 5])]).status() == 200
+    }
+
+    _ = work(ann, path, 4)
+    _ = work(ann, path, 5, ["hana"])
+    wanted = covering(:fay, :hana, [1], :monday)
+    expect refusal_of(set_swaps(ann, path, [wanted])) == "409 no_evidence"
+
+    expect work(ann, path, 6).json_at("samples.1.mg_m3") == result
+    reply = set_swaps(ann, path, [wanted])
+    expect reply.status() == on_day_7
+    if on_day_7 == 409 { expect reply.text_at("error") == "no_evidence" }
+  })
+}
+
 test "exactly 1.500 isn't over the action level" with scenarios {
   (seed, result, status) = each((1_192, "1.500", 409), (1_142, "1.501", 200))
   with_server(() => {
@@ -958,6 +1040,22 @@ test "exactly 1.500 isn't over the action level" with scenarios {
     expect work(ann, path, 2).json_at("samples.0.mg_m3") == result
     reply = set_swaps(ann, path, [covering(:gus, :dev, [1, 2])])
     expect reply.status() == status and (status == 200 or reply.text_at("error") == "no_evidence")
+  })
+}
+
+test "a list of swaps that doesn't fit is told why, even with no evidence yet" with scenarios {
+  with_server(() => {
+    ann = sign_up("ann")
+    lists: List<(List<Swap>, Text)> = [
+      ([covering(:gus, :dev, [9])], "400 bad_hours"),
+      ([covering(:gus, :dev, [1, 2, 3, 6, 7])], "400 too_many_hours"),
+      ([covering(:dev, :dev, [1])], "400 own_cover"),
+      ([covering(:gus, :dev, [1]), covering(:hana, :dev, [1])], "400 swapped_twice"),
+    ]
+
+    for path in [new_game(ann), path_of(ann.post("/games", `{}`))] {
+      for (wanted, refusal) in lists { expect refusal_of(set_swaps(ann, path, wanted)) == refusal }
+    }
   })
 }
 
@@ -1294,6 +1392,19 @@ test "a retry counts toward my 200 games" with scenarios {
 
     _ = ann.delete(others[0])
     expect retry(ann, first).status() == 201 and ann.post("/games", `{}`).status() == 409
+  })
+}
+
+test "a retry's own refusals come before the limit of 200 games" with scenarios {
+  with_server(() => {
+    bo = sign_up("bo")
+    secret = path_of(bo.post("/games", `{}`))
+    for _ in 0..199 { _ = new_game(bo) }
+    expect refusal_of(retry(bo, secret)) == "409 month_not_over"
+    expect retry(bo, "nope").status() == 404
+    refused = bo.post("/games", `{}`)
+    expect refused.status() == 409
+      and refused.contains("You have too many games. Delete one first.")
   })
 }
 
