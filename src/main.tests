@@ -17,18 +17,24 @@ import ./swaps { Swap }
 
 fn with_server(scenario: fn()) { scenarios.run(main, scenario) }
 
-fn sign_up(name: Str) -> TestClient {
-  as_user(name).with_login(anonymous().post("/join", "name={name}&password={name}+password", :form))
+// Each player's password is their name and then " password". `code` is JSON, so that it can be of
+// any type.
+fn join(name: Str, code: Text? = none) -> Reply {
+  field = if code is some(value) { ",\"code\":{value}" } else { "" }
+  anonymous().post("/join", "\{\"name\":\"{name}\",\"password\":\"{name} password\"{field}}")
 }
 
-fn log_in(name: Str) -> TestClient {
-  as_user(name)
-    .with_login(anonymous().post("/login", "name={name}&password={name}+password", :form))
+fn log_in(name: Str) -> Reply {
+  anonymous().post("/login", "name={name}&password={name}+password", :form)
 }
+
+fn new_player(name: Str) -> TestClient { as_user(name).with_login(join(name)) }
+
+fn new_session(name: Str) -> TestClient { as_user(name).with_login(log_in(name)) }
 
 test "a game is started once for each idempotency key, even across a crash" with scenarios {
   with_server(() => {
-    ann = sign_up("ann").with_header("idempotency-key", "k")
+    ann = new_player("ann").with_header("idempotency-key", "k")
     id = ann.post("/games", `{}`).text_at("id")
     kill()
     start([])
@@ -39,7 +45,7 @@ test "a game is started once for each idempotency key, even across a crash" with
 test "starting a game takes an account, and a seed that's in range" with scenarios {
   with_server(() => {
     expect anonymous().post("/games", `{}`).status() == 401
-    ann = sign_up("ann")
+    ann = new_player("ann")
     expect ann.post("/games", `{"seed":999999999999999}`).status() == 201
     expect ann.post("/games", `{"seed":1000000000000000}`).status() == 400
     expect ann.post("/games", `{"seed":-1}`).status() == 400
@@ -68,10 +74,20 @@ test "anyone can read the handbook" with scenarios {
   })
 }
 
+fn id_of(path: Str) -> Str { path.trim_prefix("/games/") }
+
+// The path of the game that a reply has just started.
+fn path_of(started: Reply) -> Text {
+  expect started.status() == 201
+  "/games/" + started.text_at("id")
+}
+
 // Starts a game, and returns its path.
 fn new_game(player: TestClient, seed: Int = 1) -> Text {
-  "/games/" + player.post("/games", json.object().put("seed", seed).finish()).text_at("id")
+  path_of(player.post("/games", json.object().put("seed", seed).finish()))
 }
+
+fn secret_game(player: TestClient) -> Text { path_of(player.post("/games", `{}`)) }
 
 fn buy(player: TestClient, path: Str, machine: Str, hood: Str) -> Reply {
   player.post("{path}/hoods", json.object().put("machine", machine).put("hood", hood).finish())
@@ -81,7 +97,7 @@ const mill_fan = `{"fans":[{"from":"mill","to":"outdoors","speed":"high"}]}`
 
 test "hoods, fans and doors outlast a crash, and a refused move changes nothing" with scenarios {
   with_server(() => {
-    ann = sign_up("ann")
+    ann = new_player("ann")
     path = new_game(ann)
     expect buy(ann, path, "router", "booth").int_at("money_left") == 1_500
     expect ann.put("{path}/fans", mill_fan).text_at("fans.0.from") == "mill"
@@ -102,7 +118,7 @@ test "hoods, fans and doors outlast a crash, and a refused move changes nothing"
 
 test "a booth takes an arm's place for the difference in price, and works that day" with scenarios {
   with_server(() => {
-    ann = sign_up("ann")
+    ann = new_player("ann")
     path = aired_game(ann, seed: 148)
     _ = work(ann, path, 1)
     _ = work(ann, path, 2, ["dev"])
@@ -119,7 +135,7 @@ test "a booth takes an arm's place for the difference in price, and works that d
 
 test "a move that asks for more than there is gets its own refusal" with scenarios {
   with_server(() => {
-    ann = sign_up("ann")
+    ann = new_player("ann")
     path = new_game(ann)
     for machine in ["router", "rip_saw"] { _ = buy(ann, path, machine, "booth") }
     before = ann.get(path).body
@@ -148,7 +164,7 @@ test "a move that asks for more than there is gets its own refusal" with scenari
 
 test "the air view follows the fans" with scenarios {
   with_server(() => {
-    ann = sign_up("ann")
+    ann = new_player("ann")
     path = new_game(ann)
     still = ann.get("{path}/air")
     _ = ann.put("{path}/fans", mill_fan)
@@ -161,7 +177,7 @@ test "the air view follows the fans" with scenarios {
 
 test "orders that arrive together can't overspend" with scenarios {
   with_server(() => {
-    ann = sign_up("ann")
+    ann = new_player("ann")
     path = new_game(ann)
     machines = ["router", "rip_saw", "chipper"]
     statuses = simulate(only: [], () => {
@@ -179,7 +195,7 @@ fn work(player: TestClient, path: Str, day: Int, samplers: List<Text> = []) -> R
 
 test "each day's air view has the handbook's wind, and the last one stays" with scenarios {
   with_server(() => {
-    ann = sign_up("ann")
+    ann = new_player("ann")
     (path, handbook) = (new_game(ann), anonymous().get("/factory"))
     _ = buy(ann, path, "router", "booth")
     _ = ann.put("{path}/fans", `{"fans":[{"from":"outdoors","to":"mill","speed":"high"}]}`)
@@ -196,7 +212,7 @@ test "each day's air view has the handbook's wind, and the last one stays" with 
 
 test "a sample's result is shown two days later" with scenarios {
   with_server(() => {
-    ann = sign_up("ann")
+    ann = new_player("ann")
     path = new_game(ann)
     expect work(ann, path, 1, ["cleo"]).json_at("samples")
       == `[{"day":1,"worker":"cleo","tasks":["belt","belt","inspect","rest","belt","belt","glue","belt"],"mg_m3":null}]`
@@ -212,7 +228,7 @@ test "a sample's result is shown two days later" with scenarios {
 
 test "when two requests work the same day, only one does" with scenarios {
   with_server(() => {
-    ann = sign_up("ann")
+    ann = new_player("ann")
     path = new_game(ann)
     statuses = simulate(only: [], () => tasks.map_index(2, _ => work(ann, path, 1).status()))
     expect statuses.sorted() == [200, 409] and ann.get(path).int_at("today") == 2
@@ -222,7 +238,7 @@ test "when two requests work the same day, only one does" with scenarios {
 // This runs many times, with a crash, a power loss, a full disk or a failed sync at each write.
 test "whatever fails, an accepted shift is kept and a retry doesn't work another" with scenarios {
   with_server(() => {
-    ann = sign_up("ann")
+    ann = new_player("ann")
     path = new_game(ann)
     reply = simulate(() => work(ann, path, 1, ["ada"]))
     was_saved = ann.get(path).int_at("today") == 2
@@ -243,7 +259,7 @@ test "whatever fails, any other accepted move is kept, and a retry costs nothing
   )
 
   with_server(() => {
-    ann = sign_up("ann")
+    ann = new_player("ann")
     path = new_game(ann)
     before = ann.get(path).body
     reply = simulate(() => ann.call(method, "{path}/{route}", body))
@@ -259,7 +275,7 @@ test "whatever fails, any other accepted move is kept, and a retry costs nothing
 
 test "different moves that arrive together are all kept" with scenarios {
   with_server(() => {
-    ann = sign_up("ann")
+    ann = new_player("ann")
     path = new_game(ann)
     replies = simulate(only: [], () => tasks.map_index(4, at => match at {
       0 => buy(ann, path, "router", "booth")
@@ -276,7 +292,7 @@ test "different moves that arrive together are all kept" with scenarios {
 
 test "without samplers, two factories look alike until the review" with scenarios {
   with_server(() => {
-    ann = sign_up("ann")
+    ann = new_player("ann")
     paths = [new_game(ann, seed: 1), new_game(ann, seed: 2)]
     for day in 1..=20 {
       seen = paths.map(path => {
@@ -290,7 +306,7 @@ test "without samplers, two factories look alike until the review" with scenario
           work(ann, path, day),
           ann.get(path),
         ]
-        replies.map(reply => reply.body.replace(path.trim_prefix("/games/"), ""))
+        replies.map(reply => reply.body.replace(id_of(path), ""))
       })
 
       expect seen[0] == seen[1]
@@ -306,7 +322,7 @@ test "without samplers, two factories look alike until the review" with scenario
 
 // A reply, without its time and length, the game's id, or the results that are back.
 fn blanked(reply: Reply, path: Str, results: [Text]) -> Text {
-  var body = reply.body.replace(path.trim_prefix("/games/"), "")
+  var body = reply.body.replace(id_of(path), "")
   for result in results { body = body.replace("\"mg_m3\":{result}}", "}") }
   headers =
     reply.header_text.lines().filter(line => { line.cut(':').0 is not "date" | "content-length" })
@@ -316,9 +332,9 @@ fn blanked(reply: Reply, path: Str, results: [Text]) -> Text {
 
 test "a secret factory looks like any other, but for the results that are back" with scenarios {
   with_server(() => {
-    players = [sign_up("ann"), sign_up("bo")]
+    players = [new_player("ann"), new_player("bo")]
     started = [players[0].post("/games", `{}`), players[1].post("/games", `{"seed":1}`)]
-    paths = started.map(reply => "/games/" + reply.text_at("id"))
+    paths = started.map(reply => path_of(reply))
     expect blanked(started[0], paths[0], []) == blanked(started[1], paths[1], [])
 
     for day in 1..=19 {
@@ -355,7 +371,7 @@ fn idle_review(player: TestClient, path: Str) -> Reply {
 
 test "the review is sent with the figures that were worked out apart from the code" with scenarios {
   with_server(() => {
-    ann = sign_up("ann")
+    ann = new_player("ann")
     review = idle_review(ann, new_game(ann, seed: 7))
     expect review.text_at("worst_worker") == "ada" and review.text_at("workers.7.worker") == "hana"
     expect review.json_at("machines.1") == `{"machine":"rip_saw","percent_of_usual_dust":400}`
@@ -405,7 +421,7 @@ fn arms_review(player: TestClient, seed: Int) -> Reply {
 
 test "it takes 70 to pass" with scenarios {
   with_server(() => {
-    ann = sign_up("ann")
+    ann = new_player("ann")
     (short, enough) = (arms_review(ann, seed: 0), arms_review(ann, seed: 54))
     expect verdict(short) == "69 70 [] false" and short.json_at("worst_mg_m3") == "1.998"
     expect verdict(enough) == "70 70 [] true" and enough.json_at("worst_mg_m3") == "1.955"
@@ -415,7 +431,7 @@ test "it takes 70 to pass" with scenarios {
 test "a good score fails if anyone was over the limit in the last week, sampled or not"
     with scenarios {
   with_server(() => {
-    ann = sign_up("ann")
+    ann = new_player("ann")
     review = arms_review(ann, seed: 94)
     expect verdict(review) == `72 70 ["fay"] false`
     expect micrograms_on(review, "fay", 17) == 3_671 and micrograms_on(review, "fay", 19) == 3_278
@@ -458,7 +474,7 @@ fn booths_review(player: TestClient, shut_day: Int) -> Reply {
 
 test "one bad day fails a month only if it's in the last week" with scenarios {
   with_server(() => {
-    ann = sign_up("ann")
+    ann = new_player("ann")
     (early, late) = (booths_review(ann, shut_day: 15), booths_review(ann, shut_day: 16))
     expect verdict(early) == "82 70 [] true" and micrograms_on(early, "cleo", 15) == 4_193
     expect verdict(late) == `82 70 ["cleo"] false` and micrograms_on(late, "cleo", 16) == 4_244
@@ -468,8 +484,8 @@ test "one bad day fails a month only if it's in the last week" with scenarios {
 
 test "the server deals a new factory for each secret game" with scenarios {
   with_server(() => {
-    ann = sign_up("ann")
-    reviews = List.filled_by(2, _ => idle_review(ann, path_of(ann.post("/games", `{}`))))
+    ann = new_player("ann")
+    reviews = List.filled_by(2, _ => idle_review(ann, secret_game(ann)))
     expect reviews[0].body != reviews[1].body
   })
 }
@@ -479,7 +495,7 @@ test "the server deals a new factory for each secret game" with scenarios {
 test "no route tells a player about her factory, or a sample that's at the lab" with scenarios {
   // The next shift is the last, and is meant to tell her both.
   two_worlds.run(with_server, except: ["POST /games/:id/shifts"], scene: worlds => {
-    (teacher, ann) = (sign_up("teacher"), sign_up("ann"))
+    (teacher, ann) = (new_player("teacher"), new_player("ann"))
     started = worlds.secretly_either(
       owner: teacher,
       outsiders: [ann],
@@ -487,7 +503,7 @@ test "no route tells a player about her factory, or a sample that's at the lab" 
       () => start_beside(teacher, ann, `{"seed":1}`, "yard_door"),
     )
 
-    path = "/games/" + started.text_at("id")
+    path = path_of(started)
     _ = buy(ann, path, "router", "arm")
     for day in 1..=18 { _ = work(ann, path, day) }
     _ = work(ann, path, 19, ["ada", "cleo", "fay"])
@@ -506,7 +522,7 @@ fn start_beside(teacher: TestClient, player: TestClient, options: Str, door: Tex
 
 test "games are listed newest first, with a score once they're over" with scenarios {
   with_server(() => {
-    ann = sign_up("ann")
+    ann = new_player("ann")
     (first, second) = (new_game(ann), new_game(ann))
     for day in 1..=20 { _ = work(ann, first, day) }
     listed = ann.get("/games")
@@ -520,7 +536,7 @@ test "games are listed newest first, with a score once they're over" with scenar
 
 test "someone else's game is as good as missing" with scenarios {
   with_server(() => {
-    (ann, bo) = (sign_up("ann"), sign_up("bo"))
+    (ann, bo) = (new_player("ann"), new_player("bo"))
     path = new_game(ann)
     before = ann.get(path).body
     tries = [
@@ -544,7 +560,7 @@ test "someone else's game is as good as missing" with scenarios {
 
 // The next three tests find each route by themselves.
 fn set_up_customer(name: Str) -> Customer {
-  (owner, spare) = (sign_up(name), log_in(name))
+  (owner, spare) = (new_player(name), new_session(name))
   path = new_game(owner)
   _ = buy(owner, path, "router", "booth")
   _ = owner.put("{path}/fans", mill_fan)
@@ -577,7 +593,7 @@ test "no sequence of requests breaks a rule" (seed: request_search.Seed) with sc
 
 test "nobody else can tell that Ann has a game" with scenarios {
   two_worlds.run(with_server, worlds => {
-    (ann, bo) = (sign_up("ann"), sign_up("bo"))
+    (ann, bo) = (new_player("ann"), new_player("bo"))
     path = new_game(bo)
     _ = bo.put("{path}/doors", `{"propped":["east_door"]}`)
     _ = set_swaps(bo, path, [])
@@ -587,9 +603,9 @@ test "nobody else can tell that Ann has a game" with scenarios {
 
 test "logging out ends just that session, even across a restart" with scenarios {
   with_server(() => {
-    first = sign_up("cy")
+    first = new_player("cy")
     path = new_game(first)
-    second = log_in("cy")
+    second = new_session("cy")
     expect first.post("/logout", "").status() == 204
     expect first.get(path).status() == 401 and second.get(path).status() == 200
 
@@ -603,39 +619,32 @@ test "anyone can ask whether the server is up" with scenarios {
   with_server(() => { expect anonymous().get("/healthz").status() == 200 })
 }
 
-test "an old session needs the password to delete the account" with scenarios {
-  with_server(() => {
-    ann = sign_up("ann")
-    wait(24h)
-    expect ann.delete("/me").status() == 403
-    expect ann.call("DELETE", "/me", `{"password":"ann password"}`).status() == 204
-  })
-}
-
 fn leave(member: TestClient, body: Str) -> Reply { member.call("DELETE", "/me", body) }
 
-test "someone who has just joined needs the password to delete the account" with scenarios {
+test "deleting an account takes its password, however old the session is" with scenarios {
+  age = each(0s, 24h)
   with_server(() => {
-    ann = sign_up("ann")
+    ann = new_player("ann")
     path = new_game(ann)
+    wait(age)
     expect refusal_of(leave(ann, `{"password":"not the password"}`)) == "403 bad_password"
     expect refusal_of(ann.delete("/me")) == "403 bad_password"
     expect ann.get(path).status() == 200
 
     expect leave(ann, `{"password":"ann password"}`).status() == 204
-    expect ann.get(path).status() == 401 and try_logging_in("ann").status() == 401
+    expect ann.get(path).status() == 401 and log_in("ann").status() == 401
   })
 }
 
-test "so does someone who has just logged in, and it has to be text" with scenarios {
+test "a password that isn't text deletes no account, even just after logging in" with scenarios {
   with_server(() => {
-    _ = sign_up("bo")
-    bo = log_in("bo")
+    _ = new_player("bo")
+    bo = new_session("bo")
     for body in [`{"password":null}`, `{"password":7}`] {
       expect refusal_of(leave(bo, body)) == "403 bad_password"
     }
 
-    expect try_logging_in("bo").status() == 200
+    expect log_in("bo").status() == 200
   })
 }
 
@@ -654,8 +663,8 @@ test "at any time, only its password deletes an account, and a refusal loses not
 ) with scenarios {
   set_time_limit(120s)
   with_server(() => {
-    joined = sign_up("ann")
-    ann = if logs_in_again { log_in("ann") } else { joined }
+    joined = new_player("ann")
+    ann = if logs_in_again { new_session("ann") } else { joined }
     started = ann.post("/games", `{}`)
     scenarios.move_clock(Duration.from_seconds(age))
     body = match guess {
@@ -670,13 +679,13 @@ test "at any time, only its password deletes an account, and a refusal loses not
     }
 
     expect leave(ann, `{"password":"ann password"}`).status() == 204
-    expect try_logging_in("ann").status() == 401
+    expect log_in("ann").status() == 401
   })
 }
 
 test "after five wrong passwords, a guesser has to wait, even in a new session" with scenarios {
   with_server(() => {
-    ann = sign_up("ann")
+    ann = new_player("ann")
     had_to_wait = List.filled_by(7, _ => {
       began = Clock.monotonic()
       expect refusal_of(leave(ann, `{"password":"a guess"}`)) == "403 bad_password"
@@ -690,7 +699,7 @@ test "after five wrong passwords, a guesser has to wait, even in a new session" 
 
 test "a missing password doesn't count as a guess" with scenarios {
   with_server(() => {
-    cy = sign_up("cy")
+    cy = new_player("cy")
     began = Clock.monotonic()
     for _ in 0..6 { expect refusal_of(cy.delete("/me")) == "403 bad_password" }
     expect refusal_of(leave(cy, `{"password":"a guess"}`)) == "403 bad_password"
@@ -700,11 +709,11 @@ test "a missing password doesn't count as a guess" with scenarios {
 
 test "whoever takes a deleted account's name gets none of its games or sessions" with scenarios {
   with_server(() => {
-    gone = sign_up("cy")
+    gone = new_player("cy")
     path = new_game(gone)
     expect leave(gone, `{"password":"cy password"}`).status() == 204
 
-    newcomer = sign_up("cy")
+    newcomer = new_player("cy")
     expect newcomer.get("/games").json_at("games") == "[]" and newcomer.get(path).status() == 404
     expect gone.get("/games").status() == 401 and gone.get(path).status() == 401
   })
@@ -712,7 +721,7 @@ test "whoever takes a deleted account's name gets none of its games or sessions"
 
 test "deleting an account takes its games off the disk, and nobody else's" with scenarios {
   with_server(() => {
-    (ann, bo) = (sign_up("ann"), sign_up("bo"))
+    (ann, bo) = (new_player("ann"), new_player("bo"))
     for _ in 0..2 { _ = new_game(ann) }
     kept = new_game(bo)
     expect scenarios.stored_rows("games").size == 3
@@ -725,7 +734,7 @@ test "deleting an account takes its games off the disk, and nobody else's" with 
 
 test "a player with 200 games can play on, but has to delete one to start another" with scenarios {
   with_server(() => {
-    ann = sign_up("ann")
+    ann = new_player("ann")
     paths = List.filled_by(200, _ => new_game(ann))
     refused = ann.post("/games", `{}`)
     expect refused.status() == 409 and refused.contains("Delete one first.")
@@ -742,34 +751,24 @@ fn with_join_code(scenario: fn()) {
   scenarios.run(main, settings: ["JOIN_CODE={join_code}"], scenario)
 }
 
-// `code` is JSON, so that it can be of any type.
-fn try_joining(name: Str, code: Text? = none) -> Reply {
-  field = if code is some(value) { ",\"code\":{value}" } else { "" }
-  anonymous().post("/join", "\{\"name\":\"{name}\",\"password\":\"{name} password\"{field}}")
-}
-
-fn try_logging_in(name: Str) -> Reply {
-  anonymous().post("/login", "name={name}&password={name}+password", :form)
-}
-
 test "once there's a join code, a newcomer needs it, and nobody else does" with scenarios {
   with_server(() => {
-    ann = sign_up("ann")
+    ann = new_player("ann")
     start(["JOIN_CODE={join_code}"])
-    expect work(ann, new_game(log_in("ann")), 1).status() == 200
+    expect work(ann, new_game(new_session("ann")), 1).status() == 200
     expect anonymous().get("/factory").status() == 200
 
-    refused = [try_joining("bob"), try_joining("bob", `"Sawdust-spring-27"`), try_joining("ann")]
+    refused = [join("bob"), join("bob", `"Sawdust-spring-27"`), join("ann")]
     expect refused.all(reply => reply.status() == 403 and reply.body == refused[0].body)
-    expect try_logging_in("bob").status() == 401
+    expect log_in("bob").status() == 401
 
-    expect try_joining("ann", json.quote(join_code)).status() == 409
-    joined = try_joining("bob", json.quote(join_code))
+    expect join("ann", json.quote(join_code)).status() == 409
+    joined = join("bob", json.quote(join_code))
     expect joined.status() == 200 and not joined.text_at("token").is_empty()
 
     start(["JOIN_CODE=sawdust-autumn-27"])
-    expect try_logging_in("bob").status() == 200
-    expect try_joining("cy", json.quote(join_code)).status() == 403
+    expect log_in("bob").status() == 200
+    expect join("cy", json.quote(join_code)).status() == 403
     form = "name=cy&password=cy+password&code=sawdust-autumn-27"
     expect anonymous().post("/join", form, :form).status() == 200
   })
@@ -792,28 +791,27 @@ const wrong_codes: List<Text> = [
 
 test "only the exact code will do" with scenarios {
   with_join_code(() => {
-    missing = try_joining("bob")
+    missing = join("bob")
     for code in wrong_codes {
-      refused = try_joining("bob", code)
+      refused = join("bob", code)
       expect refused.status() == 403 and refused.body == missing.body
     }
 
     for body in ["", "\{", "[]"] { expect anonymous().post("/join", body).status() == 403 }
-    expect try_logging_in("bob").status() == 401
+    expect log_in("bob").status() == 401
   })
 }
 
 test "without a join code, any code that's sent is ignored" with scenarios {
   with_server(() => {
-    for at, code in wrong_codes { expect try_joining("trainee{at}", code).status() == 200 }
+    for at, code in wrong_codes { expect join("trainee{at}", code).status() == 200 }
   })
 }
 
 test "a stranger who joins at the same time as a trainee doesn't get in" with scenarios {
   with_join_code(() => {
     codes: List<Text?> = [none, json.quote(join_code), `"sawdust-autumn-27"`]
-    statuses =
-      simulate(only: [], () => tasks.map_index(3, at => try_joining("bob", codes[at]).status()))
+    statuses = simulate(only: [], () => tasks.map_index(3, at => join("bob", codes[at]).status()))
     expect statuses == [403, 200, 403]
   })
 }
@@ -824,13 +822,13 @@ test "the join code is in no reply, log or file" with scenarios {
     start([])
     right = json.quote(join_code)
     replies = [
-      try_joining("bob"),
-      try_joining("bob", `"sawdust-spring-277"`),
-      try_joining("bob", "[{right}]"),
+      join("bob"),
+      join("bob", `"sawdust-spring-277"`),
+      join("bob", "[{right}]"),
       anonymous().post("/join?code={join_code}", `{}`),
-      try_joining("", right),
-      try_joining("bob", right),
-      try_joining("bob", right),
+      join("", right),
+      join("bob", right),
+      join("bob", right),
       anonymous().get("/factory"),
     ]
 
@@ -854,7 +852,7 @@ test "the server won't start with a join code of under 12 characters" with scena
     expect not refused.stderr.contains(short)
 
     start(["JOIN_CODE=sawdust-spri"])
-    expect try_joining("bob", `"sawdust-spri"`).status() == 200
+    expect join("bob", `"sawdust-spri"`).status() == 200
   })
 }
 
@@ -868,7 +866,7 @@ fn refusal_of(reply: Reply) -> Text { "{reply.status()} {reply.text_at("error")}
 
 test "a game has two places on courses, and a booking that isn't needed takes none" with scenarios {
   with_server(() => {
-    ann = sign_up("ann")
+    ann = new_player("ann")
     path = new_game(ann)
     expect book(ann, path, "gus", "router").json_at("courses") == "[]"
     hanas = `{"worker":"hana","machine":"chipper","ready_on_day":4}`
@@ -888,7 +886,7 @@ test "a game has two places on courses, and a booking that isn't needed takes no
 
 test "bookings that arrive together can't take more than two places" with scenarios {
   with_server(() => {
-    ann = sign_up("ann")
+    ann = new_player("ann")
     path = new_game(ann)
     statuses = simulate(only: [], () => {
       tasks.map_index(3, at => book(ann, path, "hana", Machine.all[at].name).status())
@@ -965,7 +963,7 @@ fn is_near(found: Int, expected: Int) -> Bool { (found - expected).abs() <= 3 }
 
 test "a swap waits for the lab, and then shares out a job" with scenarios {
   with_server(() => {
-    ann = sign_up("ann")
+    ann = new_player("ann")
     (path, plan) = (
       base_game(ann),
       `{"swaps":[{"weekday":"friday","hours":[1,2],"worker":"dev","cover":"gus"}]}`,
@@ -984,7 +982,7 @@ test "a swap waits for the lab, and then shares out a job" with scenarios {
 
 test "a swap needs a high result for its worker, and then training for both" with scenarios {
   with_server(() => {
-    ann = sign_up("ann")
+    ann = new_player("ann")
     path = base_game(ann)
     play_until(ann, path, 4)
     before = ann.get(path).body
@@ -1009,7 +1007,7 @@ test "a swap needs a high result for its worker, and then training for both" wit
 test "a cover's own high result is evidence for them, once it's back" with scenarios {
   (covers_dev, result, on_day_7) = each((true, "1.843", 200), (false, "1.204", 409))
   with_server(() => {
-    ann = sign_up("ann")
+    ann = new_player("ann")
     path = aired_game(ann, seed: 148)
     _ = book(ann, path, "hana", "hand_sander")
     _ = work(ann, path, 1)
@@ -1034,7 +1032,7 @@ test "a cover's own high result is evidence for them, once it's back" with scena
 test "exactly 1.500 isn't over the action level" with scenarios {
   (seed, result, status) = each((1_192, "1.500", 409), (1_142, "1.501", 200))
   with_server(() => {
-    ann = sign_up("ann")
+    ann = new_player("ann")
     path = aired_game(ann, seed)
     _ = work(ann, path, 1, ["dev"])
     expect work(ann, path, 2).json_at("samples.0.mg_m3") == result
@@ -1045,7 +1043,7 @@ test "exactly 1.500 isn't over the action level" with scenarios {
 
 test "a list of swaps that doesn't fit is told why, even with no evidence yet" with scenarios {
   with_server(() => {
-    ann = sign_up("ann")
+    ann = new_player("ann")
     lists: List<(List<Swap>, Text)> = [
       ([covering(:gus, :dev, [9])], "400 bad_hours"),
       ([covering(:gus, :dev, [1, 2, 3, 6, 7])], "400 too_many_hours"),
@@ -1053,7 +1051,7 @@ test "a list of swaps that doesn't fit is told why, even with no evidence yet" w
       ([covering(:gus, :dev, [1]), covering(:hana, :dev, [1])], "400 swapped_twice"),
     ]
 
-    for path in [new_game(ann), path_of(ann.post("/games", `{}`))] {
+    for path in [new_game(ann), secret_game(ann)] {
       for (wanted, refusal) in lists { expect refusal_of(set_swaps(ann, path, wanted)) == refusal }
     }
   })
@@ -1061,7 +1059,7 @@ test "a list of swaps that doesn't fit is told why, even with no evidence yet" w
 
 test "swaps that don't fit get 400, and the last ones stand" with scenarios {
   with_server(() => {
-    ann = sign_up("ann")
+    ann = new_player("ann")
     path = relieved_game(ann)
     before = ann.get(path).body
     (longest, other) = (covering(:hana, :dev, [1, 2, 3, 5]), covering(:ada, :fay, [3]))
@@ -1084,7 +1082,7 @@ test "swaps that don't fit get 400, and the last ones stand" with scenarios {
 
 test "a swap that races a shift is made for all of that shift, or none of it" with scenarios {
   with_server(() => {
-    ann = sign_up("ann")
+    ann = new_player("ann")
     path = base_game(ann)
     play_until(ann, path, 5)
     replies = simulate(only: [], () => tasks.map_index(3, at => match at {
@@ -1103,7 +1101,7 @@ test "a swap that races a shift is made for all of that shift, or none of it" wi
 
 test "whatever fails, an accepted swap is kept" with scenarios {
   with_server(() => {
-    ann = sign_up("ann")
+    ann = new_player("ann")
     path = base_game(ann)
     play_until(ann, path, 4)
     (before, wanted) = (ann.get(path).body, covering(:gus, :dev, [1, 2]))
@@ -1122,7 +1120,7 @@ const hanas_tasks = `["desk","finish","finish","desk","desk","rest","inspect","d
 
 test "samplers and the game's rota follow a swap, and the handbook doesn't" with scenarios {
   with_server(() => {
-    ann = sign_up("ann")
+    ann = new_player("ann")
     handbook = anonymous().get("/factory")
     expect ann.get("{new_game(ann)}/rota").json_at("workers") == handbook.json_at("workers")
 
@@ -1149,7 +1147,7 @@ test "samplers and the game's rota follow a swap, and the handbook doesn't" with
 
 test "once the month is over, the rota shows who was trained on day 20" with scenarios {
   with_server(() => {
-    ann = sign_up("ann")
+    ann = new_player("ann")
     path = base_game(ann)
     play_until(ann, path, 17)
     _ = book(ann, path, "hana", "trimmer")
@@ -1171,7 +1169,7 @@ fn hours_swapped(review: Reply) -> List<Int> {
 
 test "relief passes a month that would have failed, and the review shows who paid" with scenarios {
   with_server(() => {
-    ann = sign_up("ann")
+    ann = new_player("ann")
     (review, base) = (final_review(ann, relieved_game(ann)), final_review(ann, base_game(ann)))
     expect verdict(review) == "71 70 [] true"
     expect review.int_at("score_without_swaps") == 60 and base.int_at("score_without_swaps") == 60
@@ -1197,7 +1195,7 @@ test "relief passes a month that would have failed, and the review shows who pai
 
 test "clearing the swaps ends them, and leaves the days that were worked" with scenarios {
   with_server(() => {
-    ann = sign_up("ann")
+    ann = new_player("ann")
     path = relieved_game(ann)
     _ = work(ann, path, 7, ["dev", "hana"])
     play_until(ann, path, 16)
@@ -1221,13 +1219,6 @@ test "clearing the swaps ends them, and leaves the days that were worked" with s
 
     expect late.all(reply => refusal_of(reply) == "409 month_is_over")
   })
-}
-
-fn id_of(path: Str) -> Str { path.trim_prefix("/games/") }
-
-fn path_of(started: Reply) -> Text {
-  expect started.status() == 201
-  "/games/" + started.text_at("id")
 }
 
 fn retry(player: TestClient, path: Str) -> Reply {
@@ -1267,7 +1258,7 @@ fn listed_as(player: TestClient, name: Str) -> List<Text> {
 
 test "a retry starts afresh in the same factory, and leaves the first go as it was" with scenarios {
   with_server(() => {
-    ann = sign_up("ann")
+    ann = new_player("ann")
     first = first_go(ann)
     (game, review) = (ann.get(first).body, ann.get("{first}/review").body)
 
@@ -1288,8 +1279,8 @@ test "a retry starts afresh in the same factory, and leaves the first go as it w
 
 test "a secret game can be retried once its month is over, and no sooner" with scenarios {
   with_server(() => {
-    ann = sign_up("ann")
-    secret = path_of(ann.post("/games", `{}`))
+    ann = new_player("ann")
+    secret = secret_game(ann)
     for day in 1..=20 {
       expect refusal_of(retry(ann, secret)) == "409 month_not_over"
       _ = work(ann, secret, day)
@@ -1302,14 +1293,14 @@ test "a secret game can be retried once its month is over, and no sooner" with s
 
 test "a game with a given seed can be retried on any day, and so can a retry" with scenarios {
   with_server(() => {
-    ann = sign_up("ann")
+    ann = new_player("ann")
     given = base_game(ann)
     before = ann.get(given).body
     again = path_of(retry(ann, path_of(retry(ann, given))))
     expect outcome(two_booths_review(ann, again, "hand_sander")) == `82 true "fay" 1.386`
     expect ann.get(given).body == before
 
-    secret = path_of(ann.post("/games", `{}`))
+    secret = secret_game(ann)
     review = idle_review(ann, secret)
     expect idle_review(ann, path_of(retry(ann, path_of(retry(ann, secret))))).body == review.body
   })
@@ -1317,7 +1308,7 @@ test "a game with a given seed can be retried on any day, and so can a retry" wi
 
 test "a retry has none of the first go's swaps, training or evidence" with scenarios {
   with_server(() => {
-    ann = sign_up("ann")
+    ann = new_player("ann")
     (first, swap) = (aired_game(ann, seed: 148), covering(:gus, :dev, [1, 2]))
     _ = work(ann, first, 1)
     _ = work(ann, first, 2, ["dev"])
@@ -1335,7 +1326,7 @@ test "a retry has none of the first go's swaps, training or evidence" with scena
 
 test "a retry of a retry names that one, and outlasts both earlier games" with scenarios {
   with_server(() => {
-    ann = sign_up("ann")
+    ann = new_player("ann")
     first = first_go(ann)
     second = path_of(retry(ann, first))
     _ = two_booths_review(ann, second, "hand_sander")
@@ -1356,8 +1347,8 @@ test "a retry of a retry names that one, and outlasts both earlier games" with s
 
 test "a retry needs the id of one of my games, and no seed" with scenarios {
   with_server(() => {
-    (ann, bo) = (sign_up("ann"), sign_up("bo"))
-    (first, secret) = (first_go(ann), path_of(ann.post("/games", `{}`)))
+    (ann, bo) = (new_player("ann"), new_player("bo"))
+    (first, secret) = (first_go(ann), secret_game(ann))
     missing = retry(bo, "nope")
     for id in [id_of(first), id_of(secret), "", "\0", "é".repeat(30_000)] {
       refused = retry(bo, id)
@@ -1383,7 +1374,7 @@ test "a retry needs the id of one of my games, and no seed" with scenarios {
 
 test "a retry counts toward my 200 games" with scenarios {
   with_server(() => {
-    ann = sign_up("ann")
+    ann = new_player("ann")
     first = first_go(ann)
     others = List.filled_by(199, _ => new_game(ann))
     refused = retry(ann, first)
@@ -1397,8 +1388,8 @@ test "a retry counts toward my 200 games" with scenarios {
 
 test "a retry's own refusals come before the limit of 200 games" with scenarios {
   with_server(() => {
-    bo = sign_up("bo")
-    secret = path_of(bo.post("/games", `{}`))
+    bo = new_player("bo")
+    secret = secret_game(bo)
     for _ in 0..199 { _ = new_game(bo) }
     expect refusal_of(retry(bo, secret)) == "409 month_not_over"
     expect retry(bo, "nope").status() == 404
@@ -1410,7 +1401,7 @@ test "a retry's own refusals come before the limit of 200 games" with scenarios 
 
 test "retries that arrive with a move and a deletion start afresh, or not at all" with scenarios {
   with_server(() => {
-    ann = sign_up("ann")
+    ann = new_player("ann")
     first = new_game(ann)
     replies = simulate(only: [], () => tasks.map_index(4, at => match at {
       0 | 1 => retry(ann, first)
@@ -1427,7 +1418,7 @@ test "retries that arrive with a move and a deletion start afresh, or not at all
 test "whatever fails, an accepted retry is kept, and one idempotency key starts only one"
     with scenarios {
   with_server(() => {
-    ann = sign_up("ann")
+    ann = new_player("ann")
     first = new_game(ann)
     (before, keyed) = (work(ann, first, 1, ["ada"]).body, ann.with_header("idempotency-key", "k"))
     reply = simulate(() => retry(keyed, first))
@@ -1462,7 +1453,7 @@ fn probe_results(game: Reply) -> List<Int> {
 
 test "a given seed plays as it always has, and is in its review and its retry's" with scenarios {
   with_server(() => {
-    ann = sign_up("ann")
+    ann = new_player("ann")
     path = new_game(ann, seed: 726_598_447_278)
     review = probe_review(ann, path)
     expect probe_results(ann.get(path))
@@ -1476,7 +1467,7 @@ test "a given seed plays as it always has, and is in its review and its retry's"
 test "a secret game has no seed, and keeps its factory across a crash" with scenarios {
   options = each(`{}`, `{"seed":null}`)
   with_server(() => {
-    ann = sign_up("ann")
+    ann = new_player("ann")
     path = path_of(ann.post("/games", options))
     probe_until(ann, path, 6)
     results = probe_results(ann.get(path))
@@ -1494,8 +1485,8 @@ test "a secret game has no seed, and keeps its factory across a crash" with scen
 
 test "a secret factory lives on in its retries, still with no seed" with scenarios {
   with_server(() => {
-    ann = sign_up("ann")
-    first = path_of(ann.post("/games", `{}`))
+    ann = new_player("ann")
+    first = secret_game(ann)
     review = probe_review(ann, first)
     second = path_of(retry(ann, first))
     expect ann.delete(first).status() == 204
@@ -1518,8 +1509,8 @@ fn tutor_would_grade(player: TestClient, path: Str) -> Bool {
 
 test "a tutor can tell a secret game from a rehearsed one" with scenarios {
   with_server(() => {
-    ann = sign_up("ann")
-    (secret, rehearsed) = (path_of(ann.post("/games", `{}`)), new_game(ann))
+    ann = new_player("ann")
+    (secret, rehearsed) = (secret_game(ann), new_game(ann))
     for path in [secret, rehearsed] { _ = idle_review(ann, path) }
     expect tutor_would_grade(ann, secret) and not tutor_would_grade(ann, rehearsed)
   })
@@ -1533,7 +1524,7 @@ test "however games are started, a tutor grades just the first goes at new facto
 ) with scenarios {
   set_time_limit(120s)
   with_server(() => {
-    ann = sign_up("ann")
+    ann = new_player("ann")
     var paths = List<Text>(), reviews = List<Reply>()
     for how in [Start.unseeded] + starts[..] {
       options = match how {
