@@ -93,6 +93,10 @@ fn buy(player: TestClient, path: Str, machine: Str, hood: Str) -> Reply {
   player.post("{path}/hoods", json.object().put("machine", machine).put("hood", hood).finish())
 }
 
+fn buy_booths(player: TestClient, path: Str, machines: [Str]) {
+  for machine in machines { expect buy(player, path, machine, "booth").status() == 200 }
+}
+
 const mill_fan = `{"fans":[{"from":"mill","to":"outdoors","speed":"high"}]}`
 
 test "hoods, fans and doors outlast a crash, and a refused move changes nothing" with scenarios {
@@ -137,7 +141,7 @@ test "a move that asks for more than there is gets its own refusal" with scenari
   with_server(() => {
     ann = new_player("ann")
     path = new_game(ann)
-    for machine in ["router", "rip_saw"] { _ = buy(ann, path, machine, "booth") }
+    buy_booths(ann, path, ["router", "rip_saw"])
     before = ann.get(path).body
     fan = `{"from":"mill","to":"outdoors","speed":"low"}`
     refused = [
@@ -191,6 +195,19 @@ test "orders that arrive together can't overspend" with scenarios {
 
 fn work(player: TestClient, path: Str, day: Int, samplers: List<Text> = []) -> Reply {
   player.post("{path}/shifts", json.object().put("day", day).put("samplers", samplers).finish())
+}
+
+// Works each shift until the morning of a later day, with no samplers and no other moves.
+fn work_until(player: TestClient, path: Str, morning: Int) {
+  for day in player.get(path).int_at("today")..morning {
+    expect work(player, path, day).status() == 200
+  }
+}
+
+// Works the rest of the month in that way, and returns its review.
+fn finish_month(player: TestClient, path: Str) -> Reply {
+  work_until(player, path, 21)
+  player.get("{path}/review")
 }
 
 test "each day's air view has the handbook's wind, and the last one stays" with scenarios {
@@ -363,16 +380,10 @@ test "a secret factory looks like any other, but for the results that are back" 
   })
 }
 
-// Plays a month with nothing done, and returns its review.
-fn idle_review(player: TestClient, path: Str) -> Reply {
-  for day in 1..=20 { _ = work(player, path, day) }
-  player.get("{path}/review")
-}
-
 test "the review is sent with the figures that were worked out apart from the code" with scenarios {
   with_server(() => {
     ann = new_player("ann")
-    review = idle_review(ann, new_game(ann, seed: 7))
+    review = finish_month(ann, new_game(ann, seed: 7))
     expect review.text_at("worst_worker") == "ada" and review.text_at("workers.7.worker") == "hana"
     expect review.json_at("machines.1") == `{"machine":"rip_saw","percent_of_usual_dust":400}`
     expect review.int_at("workers.7.percent_of_usual_closeness") == 130
@@ -416,7 +427,7 @@ fn arms_review(player: TestClient, seed: Int) -> Reply {
 
   blow_into(player, path, [:mill, :assembly])
   prop(player, path, Door.all.filter(door => door.from != :mill and door.to != :mill))
-  idle_review(player, path)
+  finish_month(player, path)
 }
 
 test "it takes 70 to pass" with scenarios {
@@ -451,7 +462,7 @@ fn micrograms_on(review: Reply, worker: Str, day: Int) -> Int {
 
 // Plays seed 7 with two booths from day 4. Every door is propped and both fans are on, except on
 // one day.
-fn booths_review(player: TestClient, shut_day: Int) -> Reply {
+fn shut_day_review(player: TestClient, shut_day: Int) -> Reply {
   path = new_game(player, seed: 7)
   for day in 1..=20 {
     if day == 1 or day == shut_day + 1 {
@@ -462,10 +473,7 @@ fn booths_review(player: TestClient, shut_day: Int) -> Reply {
       blow_into(player, path, [])
     }
 
-    if day == 4 {
-      for machine in ["rip_saw", "trimmer"] { _ = buy(player, path, machine, "booth") }
-    }
-
+    if day == 4 { buy_booths(player, path, ["rip_saw", "trimmer"]) }
     _ = work(player, path, day)
   }
 
@@ -475,17 +483,17 @@ fn booths_review(player: TestClient, shut_day: Int) -> Reply {
 test "one bad day fails a month only if it's in the last week" with scenarios {
   with_server(() => {
     ann = new_player("ann")
-    (early, late) = (booths_review(ann, shut_day: 15), booths_review(ann, shut_day: 16))
+    (early, late) = (shut_day_review(ann, shut_day: 15), shut_day_review(ann, shut_day: 16))
     expect verdict(early) == "82 70 [] true" and micrograms_on(early, "cleo", 15) == 4_193
     expect verdict(late) == `82 70 ["cleo"] false` and micrograms_on(late, "cleo", 16) == 4_244
-    expect verdict(booths_review(ann, shut_day: 20)) == `83 70 ["cleo","dev"] false`
+    expect verdict(shut_day_review(ann, shut_day: 20)) == `83 70 ["cleo","dev"] false`
   })
 }
 
 test "the server deals a new factory for each secret game" with scenarios {
   with_server(() => {
     ann = new_player("ann")
-    reviews = List.filled_by(2, _ => idle_review(ann, secret_game(ann)))
+    reviews = List.filled_by(2, _ => finish_month(ann, secret_game(ann)))
     expect reviews[0].body != reviews[1].body
   })
 }
@@ -524,7 +532,7 @@ test "games are listed newest first, with a score once they're over" with scenar
   with_server(() => {
     ann = new_player("ann")
     (first, second) = (new_game(ann), new_game(ann))
-    for day in 1..=20 { _ = work(ann, first, day) }
+    work_until(ann, first, 21)
     listed = ann.get("/games")
     expect listed.int_at("games.0.today") == 1 and listed.json_at("games.0.score") == "null"
     expect listed.int_at("games.1.score") == ann.get("{first}/review").int_at("score")
@@ -919,40 +927,33 @@ fn aired_game(player: TestClient, seed: Int) -> Text {
   path
 }
 
-// A month that the hoods don't save, as far as the morning of day 3.
-fn base_game(player: TestClient) -> Text {
+// An aired game on the morning of day 3. Monday's three results are back, and Tuesday's aren't.
+fn sampled_game(player: TestClient) -> Text {
   path = aired_game(player, seed: 148)
   _ = work(player, path, 1, ["ada", "cleo", "eli"])
   _ = work(player, path, 2, ["ben", "dev", "fay"])
   path
 }
 
-// Plays a base game on to the morning of a later day. The money goes on two booths on day 4.
-fn play_until(player: TestClient, path: Str, morning: Int) {
-  for day in player.get(path).int_at("today")..morning {
-    expect work(player, path, day).status() == 200
-    if day == 3 {
-      for machine in ["router", "chipper"] { _ = buy(player, path, machine, "booth") }
-    }
-  }
+// A sampled game on the morning of day 4, with the money spent on two booths that don't help Dev.
+fn two_booths_game(player: TestClient) -> Text {
+  path = sampled_game(player)
+  work_until(player, path, 4)
+  buy_booths(player, path, ["router", "chipper"])
+  path
 }
 
-fn final_review(player: TestClient, path: Str) -> Reply {
-  play_until(player, path, 21)
-  player.get("{path}/review")
-}
-
-// A base game on the morning of day 7, when Hana is first trained to relieve Dev, and does.
+// A game with two booths on the morning of day 7, when Hana is first trained to relieve Dev, and
+// does.
 fn relieved_game(player: TestClient) -> Text {
-  path = base_game(player)
-  play_until(player, path, 4)
+  path = two_booths_game(player)
   booked = book(player, path, "hana", "hand_sander")
   expect booked.int_at("courses.0.ready_on_day") == 7 and booked.int_at("money_left") == 0
 
-  play_until(player, path, 6)
+  work_until(player, path, 6)
   expect refusal_of(set_swaps(player, path, relief)) == "409 not_trained"
   expect player.get("{path}/rota").json_at("workers.7.trained_on") == "[]"
-  play_until(player, path, 7)
+  work_until(player, path, 7)
   expect player.get("{path}/rota").json_at("workers.7.trained_on") == `["hand_sander"]`
   expect set_swaps(player, path, relief).json_at("swaps") == json.encode(relief)
   path
@@ -964,15 +965,14 @@ fn is_near(found: Int, expected: Int) -> Bool { (found - expected).abs() <= 3 }
 test "a swap waits for the lab, and then shares out a job" with scenarios {
   with_server(() => {
     ann = new_player("ann")
-    (path, plan) = (
-      base_game(ann),
-      `{"swaps":[{"weekday":"friday","hours":[1,2],"worker":"dev","cover":"gus"}]}`,
-    )
+    path = sampled_game(ann)
+    plan = `{"swaps":[{"weekday":"friday","hours":[1,2],"worker":"dev","cover":"gus"}]}`
     expect refusal_of(ann.put("{path}/swaps", plan)) == "409 no_evidence"
-    play_until(ann, path, 4)
+    work_until(ann, path, 4)
+    buy_booths(ann, path, ["router", "chipper"])
     expect "\{\"swaps\":{ann.put("{path}/swaps", plan).json_at("swaps")}}" == plan
 
-    (swapped, base) = (final_review(ann, path), final_review(ann, base_game(ann)))
+    (swapped, base) = (finish_month(ann, path), finish_month(ann, two_booths_game(ann)))
     expect verdict(base) == `60 70 ["dev"] false` and swapped.int_at("score") == 63
     expect micrograms_on(base, "dev", 5) == 2_493
       and is_near(micrograms_on(swapped, "dev", 5), 1_756)
@@ -983,8 +983,7 @@ test "a swap waits for the lab, and then shares out a job" with scenarios {
 test "a swap needs a high result for its worker, and then training for both" with scenarios {
   with_server(() => {
     ann = new_player("ann")
-    path = base_game(ann)
-    play_until(ann, path, 4)
+    path = two_booths_game(ann)
     before = ann.get(path).body
     (unproven, untrained) = (covering(:gus, :cleo, [1]), covering(:gus, :dev, [2], :monday))
     lists: List<(List<Swap>, Text)> = [
@@ -1083,8 +1082,8 @@ test "swaps that don't fit get 400, and the last ones stand" with scenarios {
 test "a swap that races a shift is made for all of that shift, or none of it" with scenarios {
   with_server(() => {
     ann = new_player("ann")
-    path = base_game(ann)
-    play_until(ann, path, 5)
+    path = two_booths_game(ann)
+    work_until(ann, path, 5)
     replies = simulate(only: [], () => tasks.map_index(3, at => match at {
       0 => work(ann, path, 5, ["dev"])
       1 => set_swaps(ann, path, [covering(:gus, :dev, [1, 2])])
@@ -1102,8 +1101,7 @@ test "a swap that races a shift is made for all of that shift, or none of it" wi
 test "whatever fails, an accepted swap is kept" with scenarios {
   with_server(() => {
     ann = new_player("ann")
-    path = base_game(ann)
-    play_until(ann, path, 4)
+    path = two_booths_game(ann)
     (before, wanted) = (ann.get(path).body, covering(:gus, :dev, [1, 2]))
     reply = simulate(() => set_swaps(ann, path, [wanted]))
     saved = ann.get(path).body
@@ -1148,12 +1146,12 @@ test "samplers and the game's rota follow a swap, and the handbook doesn't" with
 test "once the month is over, the rota shows who was trained on day 20" with scenarios {
   with_server(() => {
     ann = new_player("ann")
-    path = base_game(ann)
-    play_until(ann, path, 17)
+    path = two_booths_game(ann)
+    work_until(ann, path, 17)
     _ = book(ann, path, "hana", "trimmer")
-    play_until(ann, path, 18)
+    work_until(ann, path, 18)
     expect book(ann, path, "hana", "router").int_at("courses.1.ready_on_day") == 21
-    play_until(ann, path, 21)
+    work_until(ann, path, 21)
     expect ann.get("{path}/rota").json_at("workers.7.trained_on") == `["trimmer"]`
   })
 }
@@ -1170,7 +1168,8 @@ fn hours_swapped(review: Reply) -> List<Int> {
 test "relief passes a month that would have failed, and the review shows who paid" with scenarios {
   with_server(() => {
     ann = new_player("ann")
-    (review, base) = (final_review(ann, relieved_game(ann)), final_review(ann, base_game(ann)))
+    (review, base) =
+      (finish_month(ann, relieved_game(ann)), finish_month(ann, two_booths_game(ann)))
     expect verdict(review) == "71 70 [] true"
     expect review.int_at("score_without_swaps") == 60 and base.int_at("score_without_swaps") == 60
     expect review.json_at("worst_if_nothing_done_mg_m3") == "13.639"
@@ -1198,12 +1197,12 @@ test "clearing the swaps ends them, and leaves the days that were worked" with s
     ann = new_player("ann")
     path = relieved_game(ann)
     _ = work(ann, path, 7, ["dev", "hana"])
-    play_until(ann, path, 16)
+    work_until(ann, path, 16)
     expect set_swaps(ann, path, []).json_at("swaps") == "[]"
     kill()
     start([])
 
-    review = final_review(ann, path)
+    review = finish_month(ann, path)
     expect verdict(review) == `67 70 ["dev"] false` and micrograms_on(review, "dev", 18) == 3_190
     expect is_near(figure_of(review, "dev", "average_mg_m3"), 2_061)
     expect hours_swapped(review) == [0, 0, 0, 18, 0, 0, 0, 18]
@@ -1228,8 +1227,8 @@ fn retry(player: TestClient, path: Str) -> Reply {
 // Plays an aired month with booths on the router and one more machine, and returns its review.
 fn two_booths_review(player: TestClient, path: Str, machine: Str) -> Reply {
   air_out(player, path)
-  for it in ["router", machine] { expect buy(player, path, it, "booth").status() == 200 }
-  idle_review(player, path)
+  buy_booths(player, path, ["router", machine])
+  finish_month(player, path)
 }
 
 // A finished game that has a booth on the wrong machine.
@@ -1287,22 +1286,22 @@ test "a secret game can be retried once its month is over, and no sooner" with s
     }
 
     expect listed_as(ann, "retry_of") == ["null"]
-    expect idle_review(ann, path_of(retry(ann, secret))).body == ann.get("{secret}/review").body
+    expect finish_month(ann, path_of(retry(ann, secret))).body == ann.get("{secret}/review").body
   })
 }
 
 test "a game with a given seed can be retried on any day, and so can a retry" with scenarios {
   with_server(() => {
     ann = new_player("ann")
-    given = base_game(ann)
+    given = sampled_game(ann)
     before = ann.get(given).body
     again = path_of(retry(ann, path_of(retry(ann, given))))
     expect outcome(two_booths_review(ann, again, "hand_sander")) == `82 true "fay" 1.386`
     expect ann.get(given).body == before
 
     secret = secret_game(ann)
-    review = idle_review(ann, secret)
-    expect idle_review(ann, path_of(retry(ann, path_of(retry(ann, secret))))).body == review.body
+    review = finish_month(ann, secret)
+    expect finish_month(ann, path_of(retry(ann, path_of(retry(ann, secret))))).body == review.body
   })
 }
 
@@ -1315,7 +1314,7 @@ test "a retry has none of the first go's swaps, training or evidence" with scena
     expect work(ann, first, 3).json_at("samples.0.mg_m3") == "2.389"
     expect book(ann, first, "hana", "hand_sander").status() == 200
     expect set_swaps(ann, first, [swap]).status() == 200
-    for day in 4..=20 { _ = work(ann, first, day) }
+    work_until(ann, first, 21)
 
     started = retry(ann, first)
     again = path_of(started)
@@ -1433,17 +1432,13 @@ test "whatever fails, an accepted retry is kept, and one idempotency key starts 
 const probe_fans = `{"fans":[{"from":"sanding","to":"outdoors","speed":"high"},{"from":"assembly","to":"outdoors","speed":"high"}]}`
 const probed: List<Text> = ["ada", "ben", "fay"]
 
-// Plays a game on to the morning of a later day, in the way that gives most away: the doors are
-// shut, both fans blow out, and the same three people wear samplers on days 2 to 4.
-fn probe_until(player: TestClient, path: Str, morning: Int) {
-  for day in player.put("{path}/fans", probe_fans).int_at("today")..morning {
+// Works a new game's first five days in the way that gives most away: the doors are shut, both fans
+// blow out, and the same three people wear samplers on days 2 to 4.
+fn probe(player: TestClient, path: Str) {
+  expect player.put("{path}/fans", probe_fans).status() == 200
+  for day in 1..=5 {
     expect work(player, path, day, if 2 <= day <= 4 { probed } else { [] }).status() == 200
   }
-}
-
-fn probe_review(player: TestClient, path: Str) -> Reply {
-  probe_until(player, path, 21)
-  player.get("{path}/review")
 }
 
 // A probe's nine results, in µg/m³.
@@ -1455,11 +1450,15 @@ test "a given seed plays as it always has, and is in its review and its retry's"
   with_server(() => {
     ann = new_player("ann")
     path = new_game(ann, seed: 726_598_447_278)
-    review = probe_review(ann, path)
+    probe(ann, path)
+    review = finish_month(ann, path)
     expect probe_results(ann.get(path))
       == [3_405, 3_109, 7_518, 3_404, 2_823, 2_725, 3_334, 2_919, 8_157]
     expect outcome(review) == `21 false "fay" 5.696` and review.int_at("seed") == 726_598_447_278
-    expect probe_review(ann, path_of(retry(ann, path))).body == review.body
+
+    again = path_of(retry(ann, path))
+    probe(ann, again)
+    expect finish_month(ann, again).body == review.body
   })
 }
 
@@ -1469,7 +1468,7 @@ test "a secret game has no seed, and keeps its factory across a crash" with scen
   with_server(() => {
     ann = new_player("ann")
     path = path_of(ann.post("/games", options))
-    probe_until(ann, path, 6)
+    probe(ann, path)
     results = probe_results(ann.get(path))
     kill()
     start([])
@@ -1477,7 +1476,7 @@ test "a secret game has no seed, and keeps its factory across a crash" with scen
     expect refusal_of(ann.get("{path}/review")) == "409 month_not_over"
     expect refusal_of(retry(ann, path)) == "409 month_not_over"
 
-    review = probe_review(ann, path)
+    review = finish_month(ann, path)
     expect review.json_at("seed") == "null" and ann.get(path).json_at("retry_of") == "null"
     expect results == List.filled_by(9, at => micrograms_on(review, probed[at % 3], 2 + at / 3))
   })
@@ -1487,14 +1486,16 @@ test "a secret factory lives on in its retries, still with no seed" with scenari
   with_server(() => {
     ann = new_player("ann")
     first = secret_game(ann)
-    review = probe_review(ann, first)
+    probe(ann, first)
+    review = finish_month(ann, first)
     second = path_of(retry(ann, first))
     expect ann.delete(first).status() == 204
     kill()
     start([])
 
     for path in [second, path_of(retry(ann, second))] {
-      again = probe_review(ann, path)
+      probe(ann, path)
+      again = finish_month(ann, path)
       expect again.body == review.body and again.json_at("seed") == "null"
       expect ann.get(path).json_at("retry_of") != "null"
     }
@@ -1511,7 +1512,7 @@ test "a tutor can tell a secret game from a rehearsed one" with scenarios {
   with_server(() => {
     ann = new_player("ann")
     (secret, rehearsed) = (secret_game(ann), new_game(ann))
-    for path in [secret, rehearsed] { _ = idle_review(ann, path) }
+    for path in [secret, rehearsed] { _ = finish_month(ann, path) }
     expect tutor_would_grade(ann, secret) and not tutor_would_grade(ann, rehearsed)
   })
 }
@@ -1535,7 +1536,7 @@ test "however games are started, a tutor grades just the first goes at new facto
       }
 
       path = path_of(ann.post("/games", options))
-      review = idle_review(ann, path)
+      review = finish_month(ann, path)
       was_seen = reviews.any(earlier => earlier.json_at("workers") == review.json_at("workers"))
       expect tutor_would_grade(ann, path) == (how is not :seeded(_) and not was_seen)
       paths.push(path)

@@ -7,8 +7,8 @@ import web
 import ./built { put, start }
 
 // The data folder that the last build without swaps left behind, so don't make it again with a
-// later one. Ann has two games that were played like `base_game` in src/main.tests. One is
-// finished, and the other is on day 4, with its booths bought.
+// later one. Ann has two games that were begun like the scenes' `two_booths_game`. One is
+// finished, and the other is on day 4.
 const old_data = embed "before_swaps.tar.gz"
 
 type Milligrams = Decimal(3)
