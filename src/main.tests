@@ -9,28 +9,22 @@ import server/scenarios {
 }
 import server/two_worlds
 import ./conditions { Conditions, Seed }
-import ./controls { Controls, Fan }
+import ./controls { Controls }
 import ./exposure
-import ./factory { Door, Machine, Space }
+import ./factory { Door, Machine }
 import ./rota { Weekday, Worker }
 import ./swaps { Swap }
-
-fn with_server(scenario: fn()) { scenarios.run(main, scenario) }
-
-// Each player's password is their name and then " password". `code` is JSON, so that it can be of
-// any type.
-fn join(name: Str, code: Text? = none) -> Reply {
-  field = if code is some(value) { ",\"code\":{value}" } else { "" }
-  anonymous().post("/join", "\{\"name\":\"{name}\",\"password\":\"{name} password\"{field}}")
+import ./scenes/helpers/readings {
+  entry_of, micrograms, micrograms_on, outcome, refusal_of, verdict,
 }
-
-fn log_in(name: Str) -> Reply {
-  anonymous().post("/login", "name={name}&password={name}+password", :form)
+import ./scenes/helpers/requests {
+  blow_into, book, buy, buy_booths, covering, finish_month, id_of, join, leave, log_in, mill_fan,
+  new_game, new_player, new_session, path_of, prop, retry, secret_game, set_swaps, work, work_until,
 }
+import ./scenes/helpers/setups { air_out, aired_game, sampled_game, two_booths_game }
 
-fn new_player(name: Str) -> TestClient { as_user(name).with_login(join(name)) }
-
-fn new_session(name: Str) -> TestClient { as_user(name).with_login(log_in(name)) }
+// Runs the real server on a simulated network, disk and clock.
+pub fn with_server(scenario: fn()) { scenarios.run(main, scenario) }
 
 test "a game is started once for each idempotency key, even across a crash" with scenarios {
   with_server(() => {
@@ -73,31 +67,6 @@ test "anyone can read the handbook" with scenarios {
       == `{"machine":"chipper","room":"store","usual_dust_mg_h":1500}`
   })
 }
-
-fn id_of(path: Str) -> Str { path.trim_prefix("/games/") }
-
-// The path of the game that a reply has just started.
-fn path_of(started: Reply) -> Text {
-  expect started.status() == 201
-  "/games/" + started.text_at("id")
-}
-
-// Starts a game, and returns its path.
-fn new_game(player: TestClient, seed: Int = 1) -> Text {
-  path_of(player.post("/games", json.object().put("seed", seed).finish()))
-}
-
-fn secret_game(player: TestClient) -> Text { path_of(player.post("/games", `{}`)) }
-
-fn buy(player: TestClient, path: Str, machine: Str, hood: Str) -> Reply {
-  player.post("{path}/hoods", json.object().put("machine", machine).put("hood", hood).finish())
-}
-
-fn buy_booths(player: TestClient, path: Str, machines: [Str]) {
-  for machine in machines { expect buy(player, path, machine, "booth").status() == 200 }
-}
-
-const mill_fan = `{"fans":[{"from":"mill","to":"outdoors","speed":"high"}]}`
 
 test "hoods, fans and doors outlast a crash, and a refused move changes nothing" with scenarios {
   with_server(() => {
@@ -191,23 +160,6 @@ test "orders that arrive together can't overspend" with scenarios {
     expect statuses.sorted() == [200, 200, 409]
     expect ann.get(path).int_at("money_left") == 0
   })
-}
-
-fn work(player: TestClient, path: Str, day: Int, samplers: List<Text> = []) -> Reply {
-  player.post("{path}/shifts", json.object().put("day", day).put("samplers", samplers).finish())
-}
-
-// Works each shift until the morning of a later day, with no samplers and no other moves.
-fn work_until(player: TestClient, path: Str, morning: Int) {
-  for day in player.get(path).int_at("today")..morning {
-    expect work(player, path, day).status() == 200
-  }
-}
-
-// Works the rest of the month in that way, and returns its review.
-fn finish_month(player: TestClient, path: Str) -> Reply {
-  work_until(player, path, 21)
-  player.get("{path}/review")
 }
 
 test "each day's air view has the handbook's wind, and the last one stays" with scenarios {
@@ -396,28 +348,6 @@ test "the review is sent with the figures that were worked out apart from the co
   })
 }
 
-fn micrograms(reply: Reply, path: Str) -> Int {
-  json.decode<exposure.Milligrams>(reply.json_at(path)).units
-}
-
-fn prop(player: TestClient, path: Str, doors: [Door]) {
-  propped = json.object().put("propped", doors.map(door => door.name)).finish()
-  expect player.put("{path}/doors", propped).status() == 200
-}
-
-// Sets a fan on high from outdoors into each room, and no others.
-fn blow_into(player: TestClient, path: Str, rooms: [Space]) {
-  fans = rooms.map(room => Fan { from: :outdoors, to: room, speed: :high })
-  expect player.put("{path}/fans", json.object().put("fans", fans).finish()).status() == 200
-}
-
-// A review's score, its pass mark, who was over the limit in the last week, and whether it passed.
-fn verdict(review: Reply) -> Text {
-  ["score", "pass_mark", "over_limit_in_last_week", "passed"]
-    .map(name => review.json_at(name))
-    .join(" ")
-}
-
 // Plays a month with five arms bought on day 1, and no samples.
 fn arms_review(player: TestClient, seed: Int) -> Reply {
   path = new_game(player, seed)
@@ -448,16 +378,6 @@ test "a good score fails if anyone was over the limit in the last week, sampled 
     expect micrograms_on(review, "fay", 17) == 3_671 and micrograms_on(review, "fay", 19) == 3_278
     expect verdict(arms_review(ann, seed: 84)) == `73 70 ["fay","gus"] false`
   })
-}
-
-// Where a worker is in a review.
-fn entry_of(review: Reply, worker: Str) -> Text {
-  at = List.filled_by(8, at => review.text_at("workers.{at}.worker")).find(worker)
-  "workers.{at else panic("everyone is reviewed")}"
-}
-
-fn micrograms_on(review: Reply, worker: Str, day: Int) -> Int {
-  micrograms(review, "{entry_of(review, worker)}.daily_mg_m3.{day - 1}")
 }
 
 // Plays seed 7 with two booths from day 4. Every door is propped and both fans are on, except on
@@ -626,8 +546,6 @@ test "logging out ends just that session, even across a restart" with scenarios 
 test "anyone can ask whether the server is up" with scenarios {
   with_server(() => { expect anonymous().get("/healthz").status() == 200 })
 }
-
-fn leave(member: TestClient, body: Str) -> Reply { member.call("DELETE", "/me", body) }
 
 test "deleting an account takes its password, however old the session is" with scenarios {
   age = each(0s, 24h)
@@ -864,14 +782,6 @@ test "the server won't start with a join code of under 12 characters" with scena
   })
 }
 
-fn book(player: TestClient, path: Str, worker: Str, machine: Str) -> Reply {
-  booking = json.object().put("worker", worker).put("machine", machine).finish()
-  player.post("{path}/courses", booking)
-}
-
-// A refusal's status and code.
-fn refusal_of(reply: Reply) -> Text { "{reply.status()} {reply.text_at("error")}" }
-
 test "a game has two places on courses, and a booking that isn't needed takes none" with scenarios {
   with_server(() => {
     ann = new_player("ann")
@@ -904,44 +814,8 @@ test "bookings that arrive together can't take more than two places" with scenar
   })
 }
 
-fn set_swaps(player: TestClient, path: Str, wanted: List<Swap>) -> Reply {
-  player.put("{path}/swaps", json.object().put("swaps", wanted).finish())
-}
-
-fn covering(cover: Worker, worker: Worker, hours: List<Int>, weekday: Weekday = :friday) -> Swap {
-  Swap { weekday, hours, worker, cover }
-}
-
 // Hana covers Dev in hours 2 and 3 of every day.
 const relief = Weekday.all.map(weekday => covering(:hana, :dev, [2, 3], weekday))
-
-// Props every door, and sets fans blowing into the mill and sanding.
-fn air_out(player: TestClient, path: Str) {
-  prop(player, path, Door.all)
-  blow_into(player, path, [:mill, :sanding])
-}
-
-fn aired_game(player: TestClient, seed: Int) -> Text {
-  path = new_game(player, seed)
-  air_out(player, path)
-  path
-}
-
-// An aired game on the morning of day 3. Monday's three results are back, and Tuesday's aren't.
-fn sampled_game(player: TestClient) -> Text {
-  path = aired_game(player, seed: 148)
-  _ = work(player, path, 1, ["ada", "cleo", "eli"])
-  _ = work(player, path, 2, ["ben", "dev", "fay"])
-  path
-}
-
-// A sampled game on the morning of day 4, with the money spent on two booths that don't help Dev.
-fn two_booths_game(player: TestClient) -> Text {
-  path = sampled_game(player)
-  work_until(player, path, 4)
-  buy_booths(player, path, ["router", "chipper"])
-  path
-}
 
 // A game with two booths on the morning of day 7, when Hana is first trained to relieve Dev, and
 // does.
@@ -1220,10 +1094,6 @@ test "clearing the swaps ends them, and leaves the days that were worked" with s
   })
 }
 
-fn retry(player: TestClient, path: Str) -> Reply {
-  player.post("/games", json.object().put("retry_of", id_of(path)).finish())
-}
-
 // Plays an aired month with booths on the router and one more machine, and returns its review.
 fn two_booths_review(player: TestClient, path: Str, machine: Str) -> Reply {
   air_out(player, path)
@@ -1236,10 +1106,6 @@ fn first_go(player: TestClient) -> Text {
   path = new_game(player, seed: 148)
   expect outcome(two_booths_review(player, path, "chipper")) == `61 false "dev" 2.374`
   path
-}
-
-fn outcome(review: Reply) -> Text {
-  ["score", "passed", "worst_worker", "worst_mg_m3"].map(name => review.json_at(name)).join(" ")
 }
 
 fn is_untouched(game: Reply) -> Bool {
