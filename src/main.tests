@@ -3,10 +3,7 @@ import json
 import tasks
 import server/access_test { Customer }
 import server/request_search
-import server/scenarios {
-  Reply, TestClient, anonymous, as_user, checkpoint, count_writes_containing, kill, run_command,
-  start, wait,
-}
+import server/scenarios { Reply, TestClient, anonymous, as_user, kill, start, wait }
 import server/two_worlds
 import ./conditions { Conditions, Seed }
 import ./controls { Controls }
@@ -18,13 +15,18 @@ import ./scenes/helpers/readings {
   entry_of, micrograms, micrograms_on, outcome, refusal_of, verdict,
 }
 import ./scenes/helpers/requests {
-  blow_into, book, buy, buy_booths, covering, finish_month, id_of, join, leave, log_in, mill_fan,
-  new_game, new_player, new_session, path_of, prop, retry, secret_game, set_swaps, work, work_until,
+  blow_into, book, buy, buy_booths, covering, finish_month, id_of, leave, mill_fan, new_game,
+  new_player, new_session, path_of, prop, retry, secret_game, set_swaps, work, work_until,
 }
 import ./scenes/helpers/setups { air_out, aired_game, sampled_game, two_booths_game }
 
 // Runs the real server on a simulated network, disk and clock.
 pub fn with_server(scenario: fn()) { scenarios.run(main, scenario) }
+
+// The same, with one variable in the server's environment.
+pub fn with_setting(setting: Text, autostart: Bool = true, scenario: fn()) {
+  scenarios.run(main, autostart: autostart, settings: [setting], scenario)
+}
 
 test "a game is started once for each idempotency key, even across a crash" with scenarios {
   with_server(() => {
@@ -529,133 +531,8 @@ test "nobody else can tell that Ann has a game" with scenarios {
   })
 }
 
-test "logging out ends just that session, even across a restart" with scenarios {
-  with_server(() => {
-    first = new_player("cy")
-    path = new_game(first)
-    second = new_session("cy")
-    expect first.post("/logout", "").status() == 204
-    expect first.get(path).status() == 401 and second.get(path).status() == 200
-
-    kill()
-    start([])
-    expect first.get(path).status() == 401 and second.get(path).status() == 200
-  })
-}
-
 test "anyone can ask whether the server is up" with scenarios {
   with_server(() => { expect anonymous().get("/healthz").status() == 200 })
-}
-
-test "deleting an account takes its password, however old the session is" with scenarios {
-  age = each(0s, 24h)
-  with_server(() => {
-    ann = new_player("ann")
-    path = new_game(ann)
-    wait(age)
-    expect refusal_of(leave(ann, `{"password":"not the password"}`)) == "403 bad_password"
-    expect refusal_of(ann.delete("/me")) == "403 bad_password"
-    expect ann.get(path).status() == 200
-
-    expect leave(ann, `{"password":"ann password"}`).status() == 204
-    expect ann.get(path).status() == 401 and log_in("ann").status() == 401
-  })
-}
-
-test "a password that isn't text deletes no account, even just after logging in" with scenarios {
-  with_server(() => {
-    _ = new_player("bo")
-    bo = new_session("bo")
-    for body in [`{"password":null}`, `{"password":7}`] {
-      expect refusal_of(leave(bo, body)) == "403 bad_password"
-    }
-
-    expect log_in("bo").status() == 200
-  })
-}
-
-// What might be sent in place of the right password.
-type Guess = as_text(Text) | as_json(json.Sample) | as_whole_body(Text)
-
-data Leaving is json.Json { password: Text }
-
-// Seconds since logging in. The clock may have been set back.
-type SessionAge = Int where -3_600 <= it <= 3_600
-
-test "at any time, only its password deletes an account, and a refusal loses nothing" (
-  guess: Guess,
-  age: SessionAge,
-  logs_in_again: Bool,
-) with scenarios {
-  set_time_limit(120s)
-  with_server(() => {
-    joined = new_player("ann")
-    ann = if logs_in_again { new_session("ann") } else { joined }
-    started = ann.post("/games", `{}`)
-    scenarios.move_clock(Duration.from_seconds(age))
-    body = match guess {
-      :as_text(text) => json.object().put("password", text).finish()
-      :as_json(value) => json.object().put("password", value.tree()).finish()
-      :as_whole_body(text) => text
-    }
-
-    if json.try_decode<Leaving>(body)?.password != "ann password" {
-      expect refusal_of(leave(ann, body)) == "403 bad_password"
-      expect ann.get(path_of(started)).body == started.body
-    }
-
-    expect leave(ann, `{"password":"ann password"}`).status() == 204
-    expect log_in("ann").status() == 401
-  })
-}
-
-test "after five wrong passwords, a guesser has to wait, even in a new session" with scenarios {
-  with_server(() => {
-    ann = new_player("ann")
-    had_to_wait = List.filled_by(7, _ => {
-      began = Clock.monotonic()
-      expect refusal_of(leave(ann, `{"password":"a guess"}`)) == "403 bad_password"
-      Clock.monotonic() - began > 1s
-    })
-
-    expect had_to_wait == [false, false, false, false, false, true, true]
-    expect leave(ann, `{"password":"ann password"}`).status() == 204
-  })
-}
-
-test "a missing password doesn't count as a guess" with scenarios {
-  with_server(() => {
-    cy = new_player("cy")
-    began = Clock.monotonic()
-    for _ in 0..6 { expect refusal_of(cy.delete("/me")) == "403 bad_password" }
-    expect refusal_of(leave(cy, `{"password":"a guess"}`)) == "403 bad_password"
-    expect Clock.monotonic() - began < 1s
-  })
-}
-
-test "whoever takes a deleted account's name gets none of its games or sessions" with scenarios {
-  with_server(() => {
-    gone = new_player("cy")
-    path = new_game(gone)
-    expect leave(gone, `{"password":"cy password"}`).status() == 204
-
-    newcomer = new_player("cy")
-    expect newcomer.get("/games").json_at("games") == "[]" and newcomer.get(path).status() == 404
-    expect gone.get("/games").status() == 401 and gone.get(path).status() == 401
-  })
-}
-
-test "deleting an account takes its games off the disk, and nobody else's" with scenarios {
-  with_server(() => {
-    (ann, bo) = (new_player("ann"), new_player("bo"))
-    for _ in 0..2 { _ = new_game(ann) }
-    kept = new_game(bo)
-    expect scenarios.stored_rows("games").size == 3
-
-    expect leave(ann, `{"password":"ann password"}`).status() == 204
-    wait(1m)
-    expect scenarios.stored_rows("games").size == 1 and bo.get(kept).status() == 200
-  })
 }
 
 test "a player with 200 games can play on, but has to delete one to start another" with scenarios {
@@ -668,117 +545,6 @@ test "a player with 200 games can play on, but has to delete one to start anothe
 
     _ = ann.delete(paths[1])
     expect ann.post("/games", `{}`).status() == 201
-  })
-}
-
-const join_code = "sawdust-spring-27"
-
-fn with_join_code(scenario: fn()) {
-  scenarios.run(main, settings: ["JOIN_CODE={join_code}"], scenario)
-}
-
-test "once there's a join code, a newcomer needs it, and nobody else does" with scenarios {
-  with_server(() => {
-    ann = new_player("ann")
-    start(["JOIN_CODE={join_code}"])
-    expect work(ann, new_game(new_session("ann")), 1).status() == 200
-    expect anonymous().get("/factory").status() == 200
-
-    refused = [join("bob"), join("bob", `"Sawdust-spring-27"`), join("ann")]
-    expect refused.all(reply => reply.status() == 403 and reply.body == refused[0].body)
-    expect log_in("bob").status() == 401
-
-    expect join("ann", json.quote(join_code)).status() == 409
-    joined = join("bob", json.quote(join_code))
-    expect joined.status() == 200 and not joined.text_at("token").is_empty()
-
-    start(["JOIN_CODE=sawdust-autumn-27"])
-    expect log_in("bob").status() == 200
-    expect join("cy", json.quote(join_code)).status() == 403
-    form = "name=cy&password=cy+password&code=sawdust-autumn-27"
-    expect anonymous().post("/join", form, :form).status() == 200
-  })
-}
-
-// Near misses, and values that aren't text.
-const wrong_codes: List<Text> = [
-  `""`,
-  `"sawdust-spring-2"`,
-  `"sawdust-spring-277"`,
-  `" sawdust-spring-27"`,
-  `"sawdust-spring-27\n"`,
-  `"sawdust-spring-27\u0000"`,
-  `["sawdust-spring-27"]`,
-  `{}`,
-  "null",
-  "true",
-  "27",
-]
-
-test "only the exact code will do" with scenarios {
-  with_join_code(() => {
-    missing = join("bob")
-    for code in wrong_codes {
-      refused = join("bob", code)
-      expect refused.status() == 403 and refused.body == missing.body
-    }
-
-    for body in ["", "\{", "[]"] { expect anonymous().post("/join", body).status() == 403 }
-    expect log_in("bob").status() == 401
-  })
-}
-
-test "without a join code, any code that's sent is ignored" with scenarios {
-  with_server(() => {
-    for at, code in wrong_codes { expect join("trainee{at}", code).status() == 200 }
-  })
-}
-
-test "a stranger who joins at the same time as a trainee doesn't get in" with scenarios {
-  with_join_code(() => {
-    codes: List<Text?> = [none, json.quote(join_code), `"sawdust-autumn-27"`]
-    statuses = simulate(only: [], () => tasks.map_index(3, at => join("bob", codes[at]).status()))
-    expect statuses == [403, 200, 403]
-  })
-}
-
-test "the join code is in no reply, log or file" with scenarios {
-  with_join_code(() => {
-    since = checkpoint()
-    start([])
-    right = json.quote(join_code)
-    replies = [
-      join("bob"),
-      join("bob", `"sawdust-spring-277"`),
-      join("bob", "[{right}]"),
-      anonymous().post("/join?code={join_code}", `{}`),
-      join("", right),
-      join("bob", right),
-      join("bob", right),
-      anonymous().get("/factory"),
-    ]
-
-    expect replies.map(reply => reply.status()) == [403, 403, 403, 403, 400, 200, 409, 200]
-    expect not replies.any(reply => reply.contains(join_code))
-
-    wait(1m)
-    expect since.was_logged("/join") and since.places_reached(join_code).is_empty()
-    expect not since.output().contains(join_code) and count_writes_containing(join_code) == 0
-  })
-}
-
-test "the server won't start with a join code of under 12 characters" with scenarios {
-  // The last has 11 characters, but 13 bytes. A scene can't set a variable to nothing, so
-  // test/join_code.stet tries an empty code.
-  short = each("sawdust-spr", "sägespäne27")
-  scenarios.run(main, autostart: false, settings: ["JOIN_CODE={short}"], () => {
-    refused = run_command("")
-    expect refused.exit_code == 2
-    expect refused.stderr.contains("JOIN_CODE: must have at least 12 characters")
-    expect not refused.stderr.contains(short)
-
-    start(["JOIN_CODE=sawdust-spri"])
-    expect join("bob", `"sawdust-spri"`).status() == 200
   })
 }
 
