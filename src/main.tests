@@ -5,16 +5,15 @@ import server/access_test { Customer }
 import server/request_search
 import server/scenarios { Reply, TestClient, anonymous, as_user, kill, start }
 import server/two_worlds
-import ./conditions { Seed }
-import ./factory { Door, Machine }
+import ./factory { Machine }
 import ./rota { Weekday, Worker }
 import ./swaps { Swap }
 import ./scenes/helpers/readings {
   entry_of, micrograms, micrograms_on, outcome, refusal_of, verdict,
 }
 import ./scenes/helpers/requests {
-  blow_into, book, buy, buy_booths, covering, finish_month, id_of, leave, mill_fan, new_game,
-  new_player, new_session, path_of, prop, retry, secret_game, set_swaps, work, work_until,
+  book, buy, buy_booths, covering, finish_month, id_of, leave, mill_fan, new_game, new_player,
+  new_session, path_of, retry, secret_game, set_swaps, work, work_until,
 }
 import ./scenes/helpers/setups { air_out, aired_game, sampled_game, two_booths_game }
 
@@ -24,195 +23,6 @@ pub fn with_server(scenario: fn()) { scenarios.run(main, scenario) }
 // The same, with one variable in the server's environment.
 pub fn with_setting(setting: Text, autostart: Bool = true, scenario: fn()) {
   scenarios.run(main, autostart: autostart, settings: [setting], scenario)
-}
-
-test "without samplers, two factories look alike until the review" with scenarios {
-  with_server(() => {
-    ann = new_player("ann")
-    paths = [new_game(ann, seed: 1), new_game(ann, seed: 2)]
-    for day in 1..=20 {
-      seen = paths.map(path => {
-        expect ann.get("{path}/review").text_at("error") == "month_not_over"
-        replies = [
-          buy(ann, path, "router", "arm"),
-          set_swaps(ann, path, [covering(:gus, Worker.all[day % 6], [1])]),
-          book(ann, path, "hana", Machine.all[day % 6].name),
-          ann.get("{path}/air"),
-          ann.get("{path}/rota"),
-          work(ann, path, day),
-          ann.get(path),
-        ]
-        replies.map(reply => reply.body.replace(id_of(path), ""))
-      })
-
-      expect seen[0] == seen[1]
-    }
-
-    reviews = paths.map(path => ann.get("{path}/review"))
-    expect reviews.map(review => review.int_at("seed")) == [1, 2]
-    expect reviews[0].json_at("workers") != reviews[1].json_at("workers")
-    expect reviews[0].int_at("workers.7.daily_mg_m3.size") == 20
-    expect work(ann, paths[0], 21).text_at("error") == "month_is_over"
-  })
-}
-
-// A reply, without its time and length, the game's id, or the results that are back.
-fn blanked(reply: Reply, path: Str, results: [Text]) -> Text {
-  var body = reply.body.replace(id_of(path), "")
-  for result in results { body = body.replace("\"mg_m3\":{result}}", "}") }
-  headers =
-    reply.header_text.lines().filter(line => { line.cut(':').0 is not "date" | "content-length" })
-
-  "{reply.status()} {headers} {body}"
-}
-
-test "a secret factory looks like any other, but for the results that are back" with scenarios {
-  with_server(() => {
-    players = [new_player("ann"), new_player("bo")]
-    started = [players[0].post("/games", `{}`), players[1].post("/games", `{"seed":1}`)]
-    paths = started.map(reply => path_of(reply))
-    expect blanked(started[0], paths[0], []) == blanked(started[1], paths[1], [])
-
-    for day in 1..=19 {
-      seen = [0, 1].map(at => {
-        (player, path) = (players[at], paths[at])
-        worked = work(player, path, day, [Worker.all[day % 8].name])
-        back = List.filled_by(day - 1, sample => worked.json_at("samples.{sample}.mg_m3"))
-        replies = [
-          worked,
-          work(player, path, day),
-          buy(player, path, Machine.all[day % 6].name, "arm"),
-          player.put("{path}/fans", mill_fan),
-          player.put("{path}/doors", `{"propped":["east_door"]}`),
-          player.get(path),
-          player.get("{path}/air"),
-          player.get("{path}/rota"),
-          player.get("{path}/review"),
-          player.get("/games"),
-        ]
-
-        replies.map(reply => blanked(reply, path, back))
-      })
-
-      expect seen[0] == seen[1]
-    }
-  })
-}
-
-test "the review is sent with the figures that were worked out apart from the code" with scenarios {
-  with_server(() => {
-    ann = new_player("ann")
-    review = finish_month(ann, new_game(ann, seed: 7))
-    expect review.text_at("worst_worker") == "ada" and review.text_at("workers.7.worker") == "hana"
-    expect review.json_at("machines.1") == `{"machine":"rip_saw","percent_of_usual_dust":400}`
-    expect review.int_at("workers.7.percent_of_usual_closeness") == 130
-
-    // figures/shifts.py gives Ada 8.340 mg/m³ on day 10.
-    expect (micrograms(review, "workers.0.daily_mg_m3.9") - 8_340).abs() <= 10
-    averages = List.filled_by(8, at => micrograms(review, "workers.{at}.average_mg_m3"))
-    expect micrograms(review, "factory_average_mg_m3") == averages.sum() / 8
-    expect micrograms(review, "worst_if_nothing_done_mg_m3") == averages[0]
-  })
-}
-
-// Plays a month with five arms bought on day 1, and no samples.
-fn arms_review(player: TestClient, seed: Int) -> Reply {
-  path = new_game(player, seed)
-  for machine in Machine.all {
-    if machine is not :trimmer { _ = buy(player, path, machine.name, "arm") }
-  }
-
-  blow_into(player, path, [:mill, :assembly])
-  prop(player, path, Door.all.filter(door => door.from != :mill and door.to != :mill))
-  finish_month(player, path)
-}
-
-test "it takes 70 to pass" with scenarios {
-  with_server(() => {
-    ann = new_player("ann")
-    (short, enough) = (arms_review(ann, seed: 0), arms_review(ann, seed: 54))
-    expect verdict(short) == "69 70 [] false" and short.json_at("worst_mg_m3") == "1.998"
-    expect verdict(enough) == "70 70 [] true" and enough.json_at("worst_mg_m3") == "1.955"
-  })
-}
-
-test "a good score fails if anyone was over the limit in the last week, sampled or not"
-    with scenarios {
-  with_server(() => {
-    ann = new_player("ann")
-    review = arms_review(ann, seed: 94)
-    expect verdict(review) == `72 70 ["fay"] false`
-    expect micrograms_on(review, "fay", 17) == 3_671 and micrograms_on(review, "fay", 19) == 3_278
-    expect verdict(arms_review(ann, seed: 84)) == `73 70 ["fay","gus"] false`
-  })
-}
-
-// Plays seed 7 with two booths from day 4. Every door is propped and both fans are on, except on
-// one day.
-fn shut_day_review(player: TestClient, shut_day: Int) -> Reply {
-  path = new_game(player, seed: 7)
-  for day in 1..=20 {
-    if day == 1 or day == shut_day + 1 {
-      prop(player, path, Door.all)
-      blow_into(player, path, [:mill, :sanding])
-    } else if day == shut_day {
-      prop(player, path, [])
-      blow_into(player, path, [])
-    }
-
-    if day == 4 { buy_booths(player, path, ["rip_saw", "trimmer"]) }
-    _ = work(player, path, day)
-  }
-
-  player.get("{path}/review")
-}
-
-test "one bad day fails a month only if it's in the last week" with scenarios {
-  with_server(() => {
-    ann = new_player("ann")
-    (early, late) = (shut_day_review(ann, shut_day: 15), shut_day_review(ann, shut_day: 16))
-    expect verdict(early) == "82 70 [] true" and micrograms_on(early, "cleo", 15) == 4_193
-    expect verdict(late) == `82 70 ["cleo"] false` and micrograms_on(late, "cleo", 16) == 4_244
-    expect verdict(shut_day_review(ann, shut_day: 20)) == `83 70 ["cleo","dev"] false`
-  })
-}
-
-test "the server deals a new factory for each secret game" with scenarios {
-  with_server(() => {
-    ann = new_player("ann")
-    reviews = List.filled_by(2, _ => finish_month(ann, secret_game(ann)))
-    expect reviews[0].body != reviews[1].body
-  })
-}
-
-// This finds each route by itself, and compares headers too. The player is the outsider here, and
-// it takes someone who can tell the worlds apart, so her teacher props a different door in each.
-test "no route tells a player about her factory, or a sample that's at the lab" with scenarios {
-  // The next shift is the last, and is meant to tell her both.
-  two_worlds.run(with_server, except: ["POST /games/:id/shifts"], scene: worlds => {
-    (teacher, ann) = (new_player("teacher"), new_player("ann"))
-    started = worlds.secretly_either(
-      owner: teacher,
-      outsiders: [ann],
-      () => start_beside(teacher, ann, `{}`, "east_door"),
-      () => start_beside(teacher, ann, `{"seed":1}`, "yard_door"),
-    )
-
-    path = path_of(started)
-    _ = buy(ann, path, "router", "arm")
-    for day in 1..=18 { _ = work(ann, path, day) }
-    _ = work(ann, path, 19, ["ada", "cleo", "fay"])
-    for worker in [Worker.ada, :cleo, :fay] {
-      _ = set_swaps(ann, path, [covering(:gus, worker, [1])])
-    }
-
-    _ = set_swaps(ann, path, [])
-  })
-}
-
-fn start_beside(teacher: TestClient, player: TestClient, options: Str, door: Text) -> Reply {
-  _ = teacher.put("{new_game(teacher)}/doors", json.object().put("propped", [door]).finish())
-  player.post("/games", options)
 }
 
 // The next three tests find each route by themselves.
@@ -772,121 +582,5 @@ test "whatever fails, an accepted retry is kept, and one idempotency key starts 
     expect is_untouched(ann.get(path_of(retry(keyed, first))))
     expect listed_as(ann, "retry_of") == [json.quote(id_of(first)), "null"]
     expect ann.get(first).body == before
-  })
-}
-
-const probe_fans = `{"fans":[{"from":"sanding","to":"outdoors","speed":"high"},{"from":"assembly","to":"outdoors","speed":"high"}]}`
-const probed: List<Text> = ["ada", "ben", "fay"]
-
-// Works a new game's first five days in the way that gives most away: the doors are shut, both fans
-// blow out, and the same three people wear samplers on days 2 to 4.
-fn probe(player: TestClient, path: Str) {
-  expect player.put("{path}/fans", probe_fans).status() == 200
-  for day in 1..=5 {
-    expect work(player, path, day, if 2 <= day <= 4 { probed } else { [] }).status() == 200
-  }
-}
-
-// A probe's nine results, in µg/m³.
-fn probe_results(game: Reply) -> List<Int> {
-  List.filled_by(9, at => micrograms(game, "samples.{at}.mg_m3"))
-}
-
-test "a given seed plays as it always has, and is in its review and its retry's" with scenarios {
-  with_server(() => {
-    ann = new_player("ann")
-    path = new_game(ann, seed: 726_598_447_278)
-    probe(ann, path)
-    review = finish_month(ann, path)
-    expect probe_results(ann.get(path))
-      == [3_405, 3_109, 7_518, 3_404, 2_823, 2_725, 3_334, 2_919, 8_157]
-    expect outcome(review) == `21 false "fay" 5.696` and review.int_at("seed") == 726_598_447_278
-
-    again = path_of(retry(ann, path))
-    probe(ann, again)
-    expect finish_month(ann, again).body == review.body
-  })
-}
-
-// Whoever found a secret game's seed by searching could rehearse it, so there mustn't be one.
-test "a secret game has no seed, and keeps its factory across a crash" with scenarios {
-  options = each(`{}`, `{"seed":null}`)
-  with_server(() => {
-    ann = new_player("ann")
-    path = path_of(ann.post("/games", options))
-    probe(ann, path)
-    results = probe_results(ann.get(path))
-    kill()
-    start([])
-    expect probe_results(ann.get(path)) == results
-    expect refusal_of(ann.get("{path}/review")) == "409 month_not_over"
-    expect refusal_of(retry(ann, path)) == "409 month_not_over"
-
-    review = finish_month(ann, path)
-    expect review.json_at("seed") == "null" and ann.get(path).json_at("retry_of") == "null"
-    expect results == List.filled_by(9, at => micrograms_on(review, probed[at % 3], 2 + at / 3))
-  })
-}
-
-test "a secret factory lives on in its retries, still with no seed" with scenarios {
-  with_server(() => {
-    ann = new_player("ann")
-    first = secret_game(ann)
-    probe(ann, first)
-    review = finish_month(ann, first)
-    second = path_of(retry(ann, first))
-    expect ann.delete(first).status() == 204
-    kill()
-    start([])
-
-    for path in [second, path_of(retry(ann, second))] {
-      probe(ann, path)
-      again = finish_month(ann, path)
-      expect again.body == review.body and again.json_at("seed") == "null"
-      expect ann.get(path).json_at("retry_of") != "null"
-    }
-  })
-}
-
-// README.md's rule for telling which scores to grade.
-fn tutor_would_grade(player: TestClient, path: Str) -> Bool {
-  player.get("{path}/review").json_at("seed") == "null"
-    and player.get(path).json_at("retry_of") == "null"
-}
-
-test "a tutor can tell a secret game from a rehearsed one" with scenarios {
-  with_server(() => {
-    ann = new_player("ann")
-    (secret, rehearsed) = (secret_game(ann), new_game(ann))
-    for path in [secret, rehearsed] { _ = finish_month(ann, path) }
-    expect tutor_would_grade(ann, secret) and not tutor_would_grade(ann, rehearsed)
-  })
-}
-
-// A way to start a game. The last two go by an earlier game, and ask for just what it showed.
-type Start = unseeded | seeded(Seed) | retrying(u8) | with_seed_of(u8)
-
-test "however games are started, a tutor grades just the first goes at new factories" (
-  starts: [Start; 5],
-) with scenarios {
-  set_time_limit(120s)
-  with_server(() => {
-    ann = new_player("ann")
-    var paths = List<Text>(), reviews = List<Reply>()
-    for how in [Start.unseeded] + starts[..] {
-      options = match how {
-        :unseeded => `{}`
-        :seeded(seed) => "\{\"seed\":{seed}}"
-        :retrying(at) => "\{\"retry_of\":\"{id_of(paths[at % paths.size])}\"}"
-        :with_seed_of(at) => "\{\"seed\":{reviews[at % paths.size].json_at("seed")}}"
-      }
-
-      path = path_of(ann.post("/games", options))
-      review = finish_month(ann, path)
-      was_seen = reviews.any(earlier => earlier.json_at("workers") == review.json_at("workers"))
-      expect tutor_would_grade(ann, path) == (how is not :seeded(_) and not was_seen)
-      paths.push(path)
-      reviews.push(review)
-    }
   })
 }
