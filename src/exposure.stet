@@ -31,6 +31,11 @@ pub fn Exposure.level(self) -> Size { @intakes.sum(intake => intake.level) }
 // At each Worker's position. Saved games hold these, so the workers have to keep their order.
 pub type Exposures = [Exposure; 8]
 
+// A worker's µg/m³ for a shift, in claims. It mustn't call `Exposure.level`, which it checks.
+pub spec fn breathed_by(worker: Worker, exposures: Exposures) -> Int {
+  exposures[Int(worker)].intakes.sum(intake => intake.level)
+}
+
 // One machine's dust through a shift. `escaped` has the micrograms that got past its hood in each
 // hour.
 pub data Plume { machine: Machine, escaped: [Size; hours_in_shift], haze: Haze }

@@ -3,7 +3,7 @@
 import server/store
 import ./conditions { Deal }
 import ./controls { Controls, Fan, Hood }
-import ./exposure { Exposures }
+import ./exposure { Exposures, breathed_by }
 import ./factory { Day, Door, Machine, days_in_month }
 import ./refusal { Refusal }
 import ./rota { Hour, Task, Worker, hours_in_shift }
@@ -151,13 +151,18 @@ spec fn Game.allows(self, move: Move) -> Bool {
   }
 }
 
-// Whether a worker wore a sampler on a shift when they breathed over 1.5 mg/m³, and the next day's
-// shift is over too.
+// A day's results are back from the lab once the next day's shift is over too, or the month is.
+spec fn are_results_back(shifts: [Shift], day: Int) -> Bool {
+  shifts.size > day or shifts.size == 20
+}
+
+// Whether a worker wore a sampler on a shift when they breathed over 1.5 mg/m³, and that result is
+// back.
 spec fn has_high_result(shifts: [Shift], worker: Worker) -> Bool {
   any at, shift in shifts {
-    at + 1 < shifts.size
+    are_results_back(shifts, at + 1)
       and shift.sampled.has(worker)
-      and shift.exposures[Int(worker)].intakes.sum(it => it.level) > 1_500
+      and breathed_by(worker, shift.exposures) > 1_500
   }
 }
 
@@ -243,7 +248,7 @@ fn Game.work(self, day: Day, sampled: List<Worker>) -> Shift {
 
 // It goes by the samples that the player is shown, so that a refusal can't tell them any more.
 fn Game.has_evidence_for(self, worker: Worker) -> Bool {
-  claim if @shifts.size < 20 { result == has_high_result(@shifts, worker) }
+  claim result == has_high_result(@shifts, worker)
 
   @samples()
     .any(sample => sample.worker == worker and sample.level is some(level) and level > action_level)
@@ -290,11 +295,10 @@ pub fn Game.samples(self) -> List<Sample> {
 // A sampler reports just what its wearer met that shift, once the next day's shift is over too.
 spec fn is_true_report(sample: Sample, shifts: [Shift]) -> Bool {
   shift = shifts.get(sample.day - 1) else return false
-  is_due = shifts.size > sample.day or shifts.size == 20
+  is_due = are_results_back(shifts, sample.day)
   done = swaps.tasks_with(shift.swaps, sample.worker, rota.weekday_of(sample.day))
   shift.sampled.has(sample.worker) and sample.tasks == done and match sample.level {
-    some(level) =>
-      is_due and level == shift.exposures[Int(sample.worker)].intakes.sum(it => it.level)
+    some(level) => is_due and level == breathed_by(sample.worker, shift.exposures)
     none => not is_due
   }
 }
@@ -305,9 +309,9 @@ spec data Report { day: Int, worker: Worker, tasks: [Task; 8], level: Int? }
 spec fn reports(shifts: [Shift], days: Int) -> [Report] {
   if days <= 0 or days > shifts.size or days > 20 { return [] }
   shift = shifts[days - 1]
-  is_due = shifts.size > days or shifts.size == 20
+  is_due = are_results_back(shifts, days)
   reports(shifts, days - 1) + shift.sampled.map(worker => {
-    level = shift.exposures[Int(worker)].intakes.sum(it => it.level)
+    level = breathed_by(worker, shift.exposures)
     tasks = swaps.tasks_with(shift.swaps, worker, rota.weekday_of(days))
     Report { day: days, worker, tasks, level: if is_due { some(level) } else { none } }
   })
@@ -384,9 +388,8 @@ pub spec fn Game.was_played_like(self, other: Game) -> Bool {
 pub spec fn Game.has_results_like(self, other: Game) -> Bool {
   @shifts.size == other.shifts.size and every at, shift in @shifts {
     every worker in shift.sampled {
-      if @shifts.size > at + 1 or @shifts.size == 20 {
-        shift.exposures[Int(worker)].intakes.sum(it => it.level)
-          == other.shifts[at].exposures[Int(worker)].intakes.sum(it => it.level)
+      if are_results_back(@shifts, at + 1) {
+        breathed_by(worker, shift.exposures) == breathed_by(worker, other.shifts[at].exposures)
       }
     }
   }

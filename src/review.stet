@@ -2,7 +2,7 @@
 import json { Json }
 import ./conditions { Conditions, Deal }
 import ./controls { Controls }
-import ./exposure { Milligrams, Route }
+import ./exposure { Milligrams, Route, breathed_by }
 import ./factory { Machine, Space }
 import ./game { Month, Shift }
 import ./rota { Worker }
@@ -108,15 +108,12 @@ spec fn is_true_review(reviewed: WorkerReview, shifts: [Shift]) -> Bool {
     and reviewed.sources.sum(source => source.mg_m3.units) == reviewed.average_mg_m3.units
     and reviewed.daily_mg_m3.size == shifts.size
     and every at, shift in shifts {
-      reviewed.daily_mg_m3[at].units
-        == shift.exposures[Int(reviewed.worker)].intakes.sum(it => it.level)
+      reviewed.daily_mg_m3[at].units == breathed_by(reviewed.worker, shift.exposures)
     }
 }
 
 spec fn average_without_swaps(shifts: [Shift], worker: Worker) -> Int {
-  shifts.sum(shift => {
-    (shift.exposures_without_swaps else shift.exposures)[Int(worker)].intakes.sum(it => it.level)
-  }) / 20
+  shifts.sum(shift => breathed_by(worker, shift.exposures_without_swaps else shift.exposures)) / 20
 }
 
 fn without_swaps(shifts: [Shift]) -> List<Shift> {
@@ -212,9 +209,7 @@ fn sources_of(worker: Worker, shifts: [Shift], average: Milligrams) -> List<Sour
   }
 
   prove if totals.is_empty() {
-    every shift in shifts {
-      shift.exposures[Int(worker)].intakes.sum(it => it.level) == 0
-    }
+    every shift in shifts { breathed_by(worker, shift.exposures) == 0 }
   }
 
   if totals.is_empty() { return [] }

@@ -1,4 +1,5 @@
 // How a month is scored.
+import ./exposure { breathed_by }
 import ./factory { days_in_month }
 import ./game { Shift }
 import ./rota { Worker }
@@ -27,7 +28,7 @@ pub proof fn more_dust_never_scores_higher(less: Size, more: Size) {
 pub data Score { averages: [Size; 8], worst: Worker, points: Int }
 
 pub spec fn month_average(shifts: [Shift], worker: Worker) -> Int {
-  shifts.sum(shift => shift.exposures[Int(worker)].intakes.sum(intake => intake.level)) / 20
+  shifts.sum(shift => breathed_by(worker, shift.exposures)) / 20
 }
 
 pub fn Score.new(shifts: [Shift]) -> Score {
@@ -62,7 +63,7 @@ fn average_of(shifts: [Shift], worker: Worker) -> Size {
 // Whether a worker breathed more than 3 mg/m³ on any of days 16 to 20, with a sampler or without.
 pub spec fn was_over_in_last_week(shifts: [Shift], worker: Worker) -> Bool {
   any at, shift in shifts {
-    16 <= at + 1 <= 20 and shift.exposures[Int(worker)].intakes.sum(it => it.level) > 3_000
+    16 <= at + 1 <= 20 and breathed_by(worker, shift.exposures) > 3_000
   }
 }
 
