@@ -250,8 +250,23 @@ fn Game.work(self, day: Day, sampled: List<Worker>) -> Shift {
 fn Game.has_evidence_for(self, worker: Worker) -> Bool {
   claim result == has_high_result(@shifts, worker)
 
+  proof results_are_reported(@shifts, @shifts.size, worker)
   @samples()
     .any(sample => sample.worker == worker and sample.level is some(level) and level > action_level)
+}
+
+// No result that's back is left out of the reports.
+proof fn results_are_reported(shifts: [Shift], days: Size, worker: Worker) {
+  require days <= shifts.size <= 20
+
+  claim every at in 0..days {
+    spec level = breathed_by(worker, shifts[at].exposures)
+    if shifts[at].sampled.has(worker) and are_results_back(shifts, at + 1) {
+      any report in reports(shifts, days) { report.worker == worker and report.level == level }
+    }
+  }
+
+  if days > 0 { results_are_reported(shifts, days - 1, worker) }
 }
 
 // `level` is the wearer's average µg/m³ for that shift. It's none while the sample is at the lab.
@@ -259,18 +274,6 @@ pub data Sample { day: Day, worker: Worker, tasks: [Task; hours_in_shift], level
 
 // Every sample that has been taken, oldest first.
 pub fn Game.samples(self) -> List<Sample> {
-  claim every sample in result {
-    sample.day <= @shifts.size and is_true_report(sample, @shifts)
-  }
-
-  // No sample is lost, or listed twice.
-  claim result.size == @shifts.sum(shift => shift.sampled.size)
-  claim every at, shift in @shifts {
-    every worker in shift.sampled {
-      any sample in result { sample.day == at + 1 and sample.worker == worker }
-    }
-  }
-
   claim are_reported(result, reports(@shifts, @shifts.size))
 
   var taken = List<Sample>()
@@ -292,28 +295,18 @@ pub fn Game.samples(self) -> List<Sample> {
   taken
 }
 
-// A sampler reports just what its wearer met that shift, once the next day's shift is over too.
-spec fn is_true_report(sample: Sample, shifts: [Shift]) -> Bool {
-  shift = shifts.get(sample.day - 1) else return false
-  is_due = are_results_back(shifts, sample.day)
-  done = swaps.tasks_with(shift.swaps, sample.worker, rota.weekday_of(sample.day))
-  shift.sampled.has(sample.worker) and sample.tasks == done and match sample.level {
-    some(level) => is_due and level == breathed_by(sample.worker, shift.exposures)
-    none => not is_due
-  }
-}
-
 spec data Report { day: Int, worker: Worker, tasks: [Task; 8], level: Int? }
 
-// What the lab says of the first days' samples, in the order in which they were taken.
+// What the lab says of the first days' samples. Each is listed once, in the order in which they
+// were taken, and reports just what its wearer did and met on that shift.
 spec fn reports(shifts: [Shift], days: Int) -> [Report] {
   if days <= 0 or days > shifts.size or days > 20 { return [] }
   shift = shifts[days - 1]
-  is_due = are_results_back(shifts, days)
+  is_back = are_results_back(shifts, days)
   reports(shifts, days - 1) + shift.sampled.map(worker => {
     level = breathed_by(worker, shift.exposures)
     tasks = swaps.tasks_with(shift.swaps, worker, rota.weekday_of(days))
-    Report { day: days, worker, tasks, level: if is_due { some(level) } else { none } }
+    Report { day: days, worker, tasks, level: if is_back { some(level) } else { none } }
   })
 }
 
