@@ -1,5 +1,7 @@
 // One player's month at the factory. The deal and the exposures are private to this module, which
-// gives out only what the player may know so far.
+// gives out only what the player may know so far. This file has the state, and its parts the rest.
+part game/retry_proofs, game/secrecy_proofs, game/safety_proofs
+
 import server/store
 import ./conditions { Deal }
 import ./controls { Controls, Fan, Hood }
@@ -329,108 +331,4 @@ pub fn Game.reveal(self) -> Month? {
   }
 
   if @today() is none { Month { deal: @deal, terms: @terms, shifts: @shifts } } else { none }
-}
-
-// Whether two games are the same in all but their origins and their terms.
-pub spec fn Game.stands_like(self, other: Game) -> Bool {
-  @deal == other.deal
-    and identical(@controls, other.controls)
-    and identical(@shifts, other.shifts)
-    and @swaps == other.swaps
-    and @training.courses == other.training.courses
-}
-
-// A retry stands where the earlier game did on its first morning.
-pub proof fn retry_starts_alike(retry: Game, earlier: Game) {
-  require retry.is_fresh_go_at(earlier)
-
-  claim retry.stands_like(Game(earlier.deal, earlier.origin))
-}
-
-// From then on, a move is refused in both for the same reason, or else leaves them alike again.
-pub fn same_move_has_same_result(edit a: Game, edit b: Game, move: Move) -> ProofOnly<Bool>
-    fails nothing {
-  proved require a.stands_like(b)
-
-  claim result
-
-  (first, second) = (refusal_of(edit a, move), refusal_of(edit b, move))
-  proof_only(first == second and a.stands_like(b))
-}
-
-fn refusal_of(edit game: Game, move: Move) -> Refusal? {
-  game.play(move) catch reason { return reason }
-  none
-}
-
-// Whether two games have the same `retry_of`, controls, swaps and courses, and had the same swaps
-// and samplers on each day.
-pub spec fn Game.was_played_like(self, other: Game) -> Bool {
-  @retry_of() == other.retry_of()
-    and identical(@controls, other.controls)
-    and @swaps == other.swaps
-    and @training.courses == other.training.courses
-    and @shifts.size == other.shifts.size
-    and every at, shift in @shifts {
-      shift.sampled == other.shifts[at].sampled and shift.swaps == other.shifts[at].swaps
-    }
-}
-
-// Whether the samples that are back from the lab have the same results in another game. It says
-// nothing of those still at the lab, of anyone who wore no sampler, or of where the dust came from.
-pub spec fn Game.has_results_like(self, other: Game) -> Bool {
-  @shifts.size == other.shifts.size and every at, shift in @shifts {
-    every worker in shift.sampled {
-      if are_results_back(@shifts, at + 1) {
-        breathed_by(worker, shift.exposures) == breathed_by(worker, other.shifts[at].exposures)
-      }
-    }
-  }
-}
-
-pub proof fn samples_are_alike(a: Game, b: Game) {
-  require a.was_played_like(b) and a.has_results_like(b)
-
-  claim if a.samples() returns first and b.samples() returns second { first == second }
-
-  reports_are_alike(a, b, a.shifts.size)
-}
-
-proof fn reports_are_alike(a: Game, b: Game, days: Size) {
-  require a.was_played_like(b) and a.has_results_like(b)
-
-  claim reports(a.shifts, days) == reports(b.shifts, days)
-
-  if days > 0 { reports_are_alike(a, b, days - 1) }
-}
-
-// On a shift that's worked, nobody is at a machine untrained, and everyone has their usual break.
-pub fn shift_is_safe(
-  edit game: Game,
-  day: Day,
-  sampled: List<Worker>,
-  worker: Worker,
-  hour: Hour,
-) -> ProofOnly<Bool> {
-  proved require game.has_safe_swaps()
-
-  claim if succeeds { result }
-
-  weekday = rota.weekday_of(day)
-  proof swaps.only_the_weekday_counts(game.swaps, worker, weekday)
-  proof swaps.breaks_stay(game.swaps, worker, weekday, hour)
-  proof training.nobody_is_untrained(
-    game.training,
-    game.swaps,
-    game.shifts.size + 1,
-    worker,
-    weekday,
-    hour,
-  )
-  game.play(:work_shift(day, sampled))
-  done = swaps.tasks_with(game.shifts[day - 1].swaps, worker, weekday)[hour]
-  proof_only(
-    (done is :rest) == (rota.tasks_of(worker, weekday)[hour] is :rest)
-      and if done.machine is some(machine) { game.training.is_trained(worker, machine, day) }
-  )
 }
