@@ -1,21 +1,16 @@
 // Checks that games which were saved before there were swaps still open, and can go on with swaps.
 import exec
-import io
 import json { Json }
-import settings
 import web
-import ./built { put, start }
+import ./built { kill_and_restart, put, work }
+import ./old_data
 
-// The data folder that the last build without swaps left behind, so don't make it again with a
-// later one. Ann has two games that were begun like the scenes' `two_booths_game`. One is
-// finished, and the other is on day 4.
-const old_data = embed "before_swaps.tar.gz"
+// From the last build without swaps. Ann has two games that were begun like the scenes'
+// `two_booths_game`. One is finished, and the other is on day 4.
+const archive = embed "before_swaps.tar.gz"
 
 type Milligrams = Decimal(3)
 
-data LoggedIn is Json { token: Text }
-data Listed { id: Text, today: Int? }
-data Games is Json { games: List<Listed> }
 data Sample { day: Int, worker: Text, tasks: List<Text> }
 data Game is Json { samples: List<Sample> }
 data Week { worker: Text, hours: Map<Text, List<Text>> }
@@ -69,8 +64,7 @@ fn play_on(api: web.Client, id: Str) {
     }
 
     samplers: List<Text> = if day == 7 { ["dev", "hana"] } else { [] }
-    shift = json.object().put("day", day).put("samplers", samplers).finish()
-    _ = api.post_json<Game>("/games/{id}/shifts", shift)
+    _ = work(api, id, day, samplers)
   }
 }
 
@@ -94,21 +88,13 @@ fn check_relieved(review: Review, base: Review) {
 }
 
 fn main() {
-  io.save("old.tar.gz", old_data)
-  if exec.run("tar -xzf old.tar.gz").output_if_ok() is none { panic("the data wasn't unpacked") }
-
-  url = settings.url("URL") else panic("URL isn't set")
-  var api = web.Client { site: web.site(url) }, server = start()
-  token = api.post_json<LoggedIn>("/login", `{"name":"ann","password":"a long password"}`).token
-  api.auth = web.bearer_from_secret(copy token, url)
-
-  saved = api.get_json<Games>("/games").games
+  var (server, api) = old_data.open(archive)
+  saved = old_data.games(api)
   if saved.map(game => game.today) != [4, none] { panic("the old games weren't found") }
   base = check_finished(api, saved[1].id)
   play_on(api, saved[0].id)
 
-  _ = exec.stop(server, :kill, 0s)
-  server = start()
+  server = kill_and_restart(server)
   check_relieved(api.get_json<Review>("/games/{saved[0].id}/review"), base)
   _ = exec.stop(server, :term, 10s)
 }

@@ -10,13 +10,7 @@ import ./built { start }
 fn status_of(api: web.Client, path: Url, name: Str, code: Text? = none) -> Int {
   var fields = json.object().put("name", name).put("password", "a long password")
   if code is some(sent) { fields = fields.put("code", sent) }
-  request = web.Request {
-    method: "POST",
-    body: :bytes("application/json", fields.finish().into_bytes()),
-  }
-
-  :response(reply) = api.send(path, request) else panic("the server didn't reply")
-  reply.status
+  built.status_of_post(api, path, fields.finish())
 }
 
 fn main() {
@@ -32,7 +26,7 @@ fn main() {
 
   if io.list_names(".").has("data") { panic("the data was opened before the code was checked") }
 
-  api = web.Client { site: web.site(settings.url("URL") else panic("URL isn't set")) }
+  api = built.anonymous()
   var server = start([exec.EnvVar { name: "JOIN_CODE", value: "sawdust-spri" }])
   if status_of(api, "/join", "ann") != 403 { panic("a stranger wasn't refused") }
   if status_of(api, "/join", "ann", "sawdust-spri") != 200 { panic("the code didn't work") }

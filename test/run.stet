@@ -2,13 +2,10 @@
 // sampling pays, and that the games are really on the disk.
 import exec
 import json { Json }
-import settings
 import unix
 import web
-import ./built { put, start }
+import ./built { buy, kill_and_restart, put, start, work }
 
-data Login is Json { name: Text, password: Text }
-data Joined is Json { token: Text }
 data Sample { worker: Text, mg_m3: F64? }
 data Game is Json { id: Text, samples: List<Sample> }
 data Review is Json { score: Int }
@@ -46,8 +43,7 @@ fn play(api: web.Client, seed: Int, strategy: Strategy) -> Int {
     }
 
     samplers: List<Text> = if day % 2 == 1 { ["ada", "cleo", "eli"] } else { ["ben", "dev", "fay"] }
-    shift = json.object().put("day", day).put("samplers", samplers).finish()
-    game = api.post_json<Game>("/games/{game.id}/shifts", shift)
+    game = json.decode<Game>(work(api, game.id, day, samplers))
   }
 
   api.get_json<Review>("/games/{game.id}/review").score
@@ -56,17 +52,13 @@ fn play(api: web.Client, seed: Int, strategy: Strategy) -> Int {
 fn buy_booths(api: web.Client, id: Str, workers: [Text]) {
   for worker in workers {
     machine = usual_machines.get(worker) else panic("only machine workers are sampled")
-    order = json.object().put("machine", machine).put("hood", "booth").finish()
-    _ = api.post_json<Game>("/games/{id}/hoods", order)
+    buy(api, id, machine, "booth")
   }
 }
 
 fn main() {
-  url = settings.url("URL") else panic("URL isn't set")
-  var api = web.Client { site: web.site(url) }, server = start()
-  login = Login { name: "ann", password: "a long password" }
-  token = api.post_json<Joined>("/join", json.encode(login)).token
-  api.auth = web.bearer_from_secret(copy token, url)
+  var server = start()
+  api = built.sign_in("/join")
 
   var guessed = List<Int>(), sampled = List<Int>()
   for seed in 0..seeds { guessed.push(play(api, seed, :guess)) }
@@ -77,8 +69,7 @@ fn main() {
   if guessed.sum() / seeds >= 50 { panic("guessing passes") }
   if sampled.sum() / seeds < 70 { panic("sampling doesn't pay") }
 
-  _ = exec.stop(server, :kill, 0s)
-  server = start()
+  server = kill_and_restart(server)
   listed = api.get_json<Games>("/games").games.map(game => game.score)
   if listed.reversed() != guessed + sampled { panic("a game is lost or changed") }
 

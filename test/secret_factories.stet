@@ -2,11 +2,9 @@
 // By chance alone, it fails less than once in ten billion runs.
 import exec
 import json { Json }
-import settings
 import web
-import ./built { start }
+import ./built { start, work }
 
-data Joined is Json { token: Text }
 data Game is Json { id: Text }
 data MachineReview { machine: Text, percent_of_usual_dust: Int }
 data WorkerReview { worker: Text, percent_of_usual_closeness: Int }
@@ -17,18 +15,13 @@ const games = 200
 // Plays a secret game with nothing done, and returns its review.
 fn idle_review(api: web.Client) -> List<u8> {
   game = api.post_json<Game>("/games", `{}`)
-  for day in 1..=20 {
-    _ = api.post_json<Game>("/games/{game.id}/shifts", json.object().put("day", day).finish())
-  }
-
+  for day in 1..=20 { _ = work(api, game.id, day) }
   api.get("/games/{game.id}/review").body
 }
 
 fn main() {
-  url = settings.url("URL") else panic("URL isn't set")
-  var api = web.Client { site: web.site(url) }, server = start()
-  token = api.post_json<Joined>("/join", `{"name":"ann","password":"a long password"}`).token
-  api.auth = web.bearer_from_secret(copy token, url)
+  server = start()
+  api = built.sign_in("/join")
 
   var sent = Set<List<u8>>(), dustiest = Set<Text>(), closest = Set<Text>()
   for _ in 0..games { sent.add(idle_review(api)) }
