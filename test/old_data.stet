@@ -1,4 +1,4 @@
-// What the old_data_ scripts share. Each opens an archive of the data folder that an earlier build
+// What the old_data_* scripts share. Each opens an archive of the data folder that an earlier build
 // left behind, so don't make an archive again with a later build.
 import exec
 import io

@@ -66,7 +66,7 @@ fn main() {
   Console.print(
     "average scores: {guessed.sum() / seeds} by guessing, {sampled.sum() / seeds} by sampling"
   )
-  if guessed.sum() / seeds >= 50 { panic("guessing passes") }
+  if guessed.sum() / seeds >= 50 { panic("guessing averages 50 or more") }
   if sampled.sum() / seeds < 70 { panic("sampling doesn't pay") }
 
   server = kill_and_restart(server)
