@@ -15,6 +15,11 @@ const max_seed = 999_999_999_999_999
 const machine_percents: [Size; 6] = [25, 35, 50, 100, 200, 400]
 const worker_percents: [Size; 8] = [70, 80, 90, 100, 100, 110, 130, 190]
 
+// A machine's workload on a day is a whole percentage of its usual one, and each is as likely.
+const lightest_workload = 75
+const heaviest_workload = 125
+const workload_choices = heaviest_workload - lightest_workload + 1
+
 pub type Conditions { dustiness: [Size; 6], closeness: [Size; 8], workload: [Size; 6] }
 
 // The machines and the workers keep their ways all month, but each day has its own workload.
@@ -28,7 +33,7 @@ pub fn Conditions.new(seed: Seed, day: Day) -> Conditions {
 
   month.shuffle(edit dealt.dustiness)
   month.shuffle(edit dealt.closeness)
-  for edit percent in dealt.workload { percent = 75 + today.below(51) }
+  for edit percent in dealt.workload { percent = lightest_workload + today.below(workload_choices) }
   dealt
 }
 
@@ -87,7 +92,7 @@ pub fn draw() -> Deal {
       call.args.n == 51 and call.result == workloads[done / 6][done % 6] - 75
     }
 
-    workloads[at / 6][at % 6] = 75 + Random.below(51)
+    workloads[at / 6][at % 6] = lightest_workload + Random.below(workload_choices)
   }
 
   var dustiness = machine_percents, closeness = worker_percents

@@ -16,7 +16,7 @@ fn month_of(seed: Seed) -> List<Conditions> {
   List.filled_by(factory.days_in_month, at => Conditions(seed, at + 1))
 }
 
-// If only part of a seed were used, a player would have only that part to search.
+// If only part of a seed were used, two classes with different seeds could get the same factory.
 test "each of a seed's fifteen digits changes the month, and so does each bit" (seed: Seed) {
   step = each(List.filled_by(15, at => 10.pow(at)) + List.filled_by(49, at => 2.pow(at)))
   other = Seed.of(seed + step) else Seed.of(seed - step)
@@ -43,7 +43,7 @@ type Digits { left: Int, for_workloads: Int = 0 }
 
 Digits is Random {
   fn below(edit self, n: Int) -> Int {
-    if n == 51 { return @for_workloads }
+    if n == workload_choices { return @for_workloads }
     digit = @left % n
     @left /= n
     digit
@@ -86,7 +86,11 @@ test "a secret factory's two orders depend neither on each other nor on its work
   workers: u16,
   workload: u8,
 ) {
-  var digits = Digits { left: machines % 720 + 720 * Int(workers), for_workloads: workload % 51 }
+  var digits = Digits {
+    left: machines % 720 + 720 * Int(workers),
+    for_workloads: workload % workload_choices,
+  }
+
   with Random = edit digits {
     dealt = draw().conditions_on(1)
     expect dealt.dustiness == shuffled(machine_percents, machines)

@@ -38,6 +38,8 @@ pub fn Shift.without_swaps(self) -> Shift {
 
 // Where a game's factory came from. A retry has the id of the earlier game, which may be gone.
 pub type Origin = kept_secret | given_seed | retry(Text)
+
+// Secret games used to have seeds, and saved games still have this case under its name from then.
 pub Origin is store.Row { kept_secret as "secret_seed" }
 
 pub type Game {
@@ -64,10 +66,12 @@ pub type Game {
     if (old self).has_safe_swaps() { @has_safe_swaps() }
   }
 
+// A game used to save just a seed, and its deal is still saved under that name, so that old games
+// can be read.
 pub Game is store.Row { deal as "seed" }
 pub Game is Equal
 
-pub fn Game.new(deal: Deal, origin: Origin = :kept_secret) -> Game {
+pub fn Game.new(deal: Deal, origin: Origin) -> Game {
   claim result.deal == deal and result.shifts.is_empty() and result.controls == Controls()
   claim result.terms is :score_and_last_week and result.origin == origin
   claim result.swaps.is_empty() and result.training.courses.is_empty() and result.has_safe_swaps()

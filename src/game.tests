@@ -1,3 +1,7 @@
+import ./conditions { Seed }
+
+pub fn seeded_game(seed: Seed) -> Game { Game(Deal(seed), :given_seed) }
+
 fn levels(game: Game) -> List<Size?> { game.samples().map(sample => sample.level) }
 
 fn work_through(edit game: Game, last_day: Day) {
@@ -5,7 +9,7 @@ fn work_through(edit game: Game, last_day: Day) {
 }
 
 test "Monday's sample is back on Wednesday morning, and later controls don't alter it" {
-  var game = Game(Deal(1))
+  var game = seeded_game(1)
   game.play(:work_shift(1, [:cleo]))
   expect game.today() == 2 and levels(game) == [none]
 
@@ -19,7 +23,7 @@ test "Monday's sample is back on Wednesday morning, and later controls don't alt
 }
 
 test "the last samples come back when the month ends, and then nothing can be changed" {
-  var game = Game(Deal(1))
+  var game = seeded_game(1)
   work_through(edit game, 19)
   game.play(:work_shift(20, [:ada, :ben, :hana]))
   expect game.today() is none and levels(game).count(level => level is not none) == 3
@@ -28,7 +32,7 @@ test "the last samples come back when the month ends, and then nothing can be ch
 }
 
 test "a shift needs today's date, and up to three different workers" {
-  var game = Game(Deal(1))
+  var game = seeded_game(1)
   work_through(edit game, 1)
   expect game.play(:work_shift(each(-1, 1, 3), [])) fails :wrong_day
   expect game.play(:work_shift(2, [:ada, :ben, :cleo, :dev])) fails :too_many_samplers
@@ -37,9 +41,9 @@ test "a shift needs today's date, and up to three different workers" {
 }
 
 test "a game that began on the old terms keeps them, and can't be swapped for one on the new" {
-  begun = Game { ..Game(Deal(1)), terms: :score_alone }
+  begun = Game { ..seeded_game(1), terms: :score_alone }
   var game = copy begun
   work_through(edit game, 20)
   expect game.reveal()?.terms == Terms.score_alone and game.goes_on_from(begun)
-  expect not Game(Deal(1)).goes_on_from(begun) and not begun.goes_on_from(Game(Deal(1)))
+  expect not seeded_game(1).goes_on_from(begun) and not begun.goes_on_from(seeded_game(1))
 }

@@ -1,12 +1,12 @@
 import ./conditions { Seed }
-import ./game { Game }
+import ./game { Game, seeded_game }
 import ./plans { Plan }
 import ./swaps { Swap }
 import ./terms { Terms }
 
 // Plays a month with one plan, and a sampler on everyone in turn.
 fn finished_game(seed: Seed, plan: Plan) -> Game {
-  var played = Game(Deal(seed))
+  var played = seeded_game(seed)
   allowed = plan.controls()
   for machine, hood in allowed.hoods { played.play(:buy_hood(machine, hood)) }
   played.play(:set_fans(allowed.fans))
@@ -133,7 +133,7 @@ test "whatever was done, the review compares it with the same month left alone" 
 
 // Plays a month in which the doors change every day, and the swaps are made from day 3.
 fn restless_month(wanted: List<Swap>) -> Review {
-  var played = Game(Deal(7))
+  var played = seeded_game(7)
   while played.today() is some(day) {
     played.play(:prop_doors(factory.Door.all.filter(door => (Int(door) + day) % 3 == 0)))
     if day == 3 { played.play(:set_swaps(wanted)) }

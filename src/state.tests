@@ -1,7 +1,7 @@
 // These tests break each rule in `State.rules` on purpose. The routes never do, so nothing else
 // would notice if a rule were weakened or removed.
 import ./conditions { Deal, Seed }
-import ./game { Move }
+import ./game { Move, seeded_game }
 
 // Returns whether the rules let `user_id` make this edit, starting from a State in which Ann has
 // one game.
@@ -15,7 +15,7 @@ fn is_allowed(user_id: Str, make_edit: fn(edit State)) -> Bool {
 }
 
 fn add_game(edit state: State, owner: Str, number: Int) {
-  state.games.put((owner, "{number}"), Private(owner, Game(Deal(1))))
+  state.games.put((owner, "{number}"), Private(owner, seeded_game(1)))
 }
 
 test "a member can change only their own games" {
@@ -25,7 +25,7 @@ test "a member can change only their own games" {
 }
 
 test "a game belongs to the member who started it" {
-  game = Private("ann", Game(Deal(1)))
+  game = Private("ann", seeded_game(1))
   expect not is_allowed("bo", state => state.games.insert(("bo", "1"), game))
 }
 
@@ -39,7 +39,7 @@ fn may_replace(earlier: Game, later: Game) -> Bool {
 }
 
 fn played(seed: Seed, moves: [Move]) -> Game {
-  var game = Game(Deal(seed))
+  var game = seeded_game(seed)
   for move in moves { game.play(move) }
   game
 }
@@ -47,17 +47,18 @@ fn played(seed: Seed, moves: [Move]) -> Game {
 test "a game keeps its seed and the days that were worked" {
   (monday, booth) = (Move.work_shift(1, [:ada]), Move.buy_hood(:rip_saw, :booth))
   expect may_replace(played(1, [monday]), played(1, [monday, booth, :work_shift(2, [])]))
-  expect not may_replace(Game(Deal(1)), Game(Deal(2)))
-  expect not may_replace(played(1, [monday]), Game(Deal(1)))
+  expect not may_replace(seeded_game(1), seeded_game(2))
+  expect not may_replace(played(1, [monday]), seeded_game(1))
   expect not may_replace(played(1, [monday]), played(1, [booth, monday]))
   expect not may_replace(played(1, [monday]), played(1, [:work_shift(1, [:ben])]))
 }
 
 test "a game keeps a factory that has no seed" {
   (first, second) = (conditions.draw(), conditions.draw())
-  expect may_replace(Game(first), Game(first))
-  expect may_replace(Game(first), Game(second)) == (first == second)
-  expect not may_replace(Game(first), Game(Deal(1)))
+  secret = Game(first, :kept_secret)
+  expect may_replace(secret, secret)
+  expect may_replace(secret, Game(second, :kept_secret)) == (first == second)
+  expect not may_replace(secret, Game(Deal(1), :kept_secret))
 }
 
 test "a game keeps its origin" {
