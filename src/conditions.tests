@@ -1,9 +1,11 @@
-test "a factory keeps its ways all month" (seed: Seed, day: Day) {
-  (first, later) = (Conditions(seed, 1), Conditions(seed, day))
-  expect later.dustiness == first.dustiness and later.closeness == first.closeness
-  expect later.dustiness.sorted() == machine_percents
-    and later.closeness.sorted() == worker_percents
-  expect later.workload.all(percent => 75 <= percent <= 125)
+test "a factory keeps its ways all month, with a seed or without" (seed: Seed, day: Day) {
+  for deal in [Deal(seed), draw()] {
+    (first, later) = (deal.conditions_on(1), deal.conditions_on(day))
+    expect later.dustiness == first.dustiness and later.closeness == first.closeness
+    expect later.dustiness.sorted() == machine_percents
+    expect later.closeness.sorted() == worker_percents
+    expect later.workload.all(percent => 75 <= percent <= 125)
+  }
 }
 
 test "any machine may be the dustiest" {
@@ -50,15 +52,6 @@ Digits is Random {
   }
 
   fn bytes(edit self, _n: Int) -> List<u8> { panic("a deal takes no bytes") }
-}
-
-test "a secret factory keeps its ways all month" (day: Day) {
-  deal = draw()
-  (first, later) = (deal.conditions_on(1), deal.conditions_on(day))
-  expect later.dustiness == first.dustiness and later.closeness == first.closeness
-  expect later.dustiness.sorted() == machine_percents
-    and later.closeness.sorted() == worker_percents
-  expect later.workload.all(percent => 75 <= percent <= 125)
 }
 
 test "each order of the machines, or of the workers, comes from just one run of random numbers" {

@@ -1,6 +1,7 @@
 import ./conditions { Seed }
 import ./game { Game, seeded_game }
 import ./plans { Plan }
+import ./score { shift_of }
 import ./swaps { Swap }
 import ./terms { Terms }
 
@@ -110,17 +111,6 @@ test "each pass mark is exact, and only the new terms count a bad last day" {
   shifts[19] = shift_of([adas, bens, 0, 0, 0, 0, 0, 0])
   review = Review(Month { deal: Deal(7), terms, shifts })
   expect review.score == score and review.passed == passed
-}
-
-fn shift_of(levels: [Size; 8]) -> Shift {
-  var exposures = [exposure.Exposure { intakes: [] }; 8]
-  for at, level in levels {
-    if level > 0 {
-      exposures[at].intakes.push(exposure.Intake { machine: :router, route: :close_up, level })
-    }
-  }
-
-  Shift { sampled: [], exposures }
 }
 
 test "whatever was done, the review compares it with the same month left alone" {

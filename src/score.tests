@@ -1,9 +1,12 @@
 import ./exposure { Exposure, Intake }
 
-fn shift_of(levels: [Size; 8]) -> Shift {
+// A shift on which each worker breathed this many µg/m³. As in a real one, no intake is 0.
+pub fn shift_of(levels: [Size; 8]) -> Shift {
   var exposures = [Exposure { intakes: [] }; 8]
   for at, level in levels {
-    exposures[at].intakes.push(Intake { machine: :router, route: :close_up, level })
+    if level > 0 {
+      exposures[at].intakes.push(Intake { machine: :router, route: :close_up, level })
+    }
   }
 
   Shift { sampled: [], exposures }

@@ -5,9 +5,9 @@ import ./game { Move, seeded_game }
 
 // Returns whether the rules let `user_id` make this edit, starting from a State in which Ann has
 // one game.
-fn is_allowed(user_id: Str, make_edit: fn(edit State)) -> Bool {
+fn is_allowed(user_id: Str, anns: Game = seeded_game(1), make_edit: fn(edit State)) -> Bool {
   var before = State {}
-  add_game(edit before, "ann", 0)
+  before.games.put(("ann", "0"), Private("ann", anns))
   var after = copy before, tx = saved_state.fake_tx(user_id, Moment.epoch())
   make_edit(edit after)
   saved_state.run_rules(before, after, edit tx)
@@ -31,11 +31,7 @@ test "a game belongs to the member who started it" {
 
 // Returns whether Ann may save `later` in place of `earlier`.
 fn may_replace(earlier: Game, later: Game) -> Bool {
-  var before = State {}, after = State {}, tx = saved_state.fake_tx("ann", Moment.epoch())
-  before.games.put(("ann", "0"), Private("ann", earlier))
-  after.games.put(("ann", "0"), Private("ann", later))
-  saved_state.run_rules(before, after, edit tx)
-  tx.broken_rule is none
+  is_allowed("ann", earlier, state => state.games.put(("ann", "0"), Private("ann", later)))
 }
 
 fn played(seed: Seed, moves: [Move]) -> Game {
