@@ -20,26 +20,23 @@ const lightest_workload = 75
 const heaviest_workload = 125
 const workload_choices = heaviest_workload - lightest_workload + 1
 
-pub type Conditions { dustiness: [Size; 6], closeness: [Size; 8], workload: [Size; 6] }
-
-// The machines and the workers keep their ways all month, but each day has its own workload.
-pub fn Conditions.new(seed: Seed, day: Day) -> Conditions {
-  var month = random.stream(seed, 0), today = random.stream(seed, day)
-  var dealt = Conditions {
-    dustiness: machine_percents,
-    closeness: worker_percents,
-    workload: [0; 6],
-  }
-
-  month.shuffle(edit dealt.dustiness)
-  month.shuffle(edit dealt.closeness)
-  for edit percent in dealt.workload { percent = lightest_workload + today.below(workload_choices) }
-  dealt
+// A factory's month. Its machines and workers keep their ways, but each day has its own workloads.
+pub type Conditions {
+  dustiness: [Size; 6],
+  closeness: [Size; 8],
+  workloads: [[Size; 6]; days_in_month],
 }
 
-// The micrograms that a machine gives off in an hour's work.
-pub fn Conditions.dust_from(self, machine: Machine) -> Size {
-  1_000 * machine.usual_dust * @dustiness_of(machine) * @workload[Int(machine)] / (100 * 100)
+pub Conditions is store.Row
+pub Conditions is Equal
+
+// The micrograms that a machine gives off in an hour's work on a day.
+pub fn Conditions.dust_from(self, machine: Machine, day: Day) -> Size {
+  1_000 * machine.usual_dust * @dustiness_of(machine) * @workload_of(machine, day) / (100 * 100)
+}
+
+fn Conditions.workload_of(self, machine: Machine, day: Day) -> Size {
+  @workloads[day - 1][Int(machine)]
 }
 
 // A machine's dust over the month, as a percentage of the handbook's figure.
@@ -48,8 +45,8 @@ pub fn Conditions.dustiness_of(self, machine: Machine) -> Size { @dustiness[Int(
 // How much of a machine's dust a worker at it meets, as a percentage of what most people would.
 pub fn Conditions.closeness_of(self, worker: Worker) -> Size { @closeness[Int(worker)] }
 
-// A factory's conditions for the whole month. A seed can be found from a few samples, by searching,
-// so a new secret factory has none, and all of its figures are saved.
+// What a game saves of its factory. A seed can be found from a few samples, by searching, so a new
+// secret factory has none, and its conditions are saved whole.
 pub type Deal { source: Source }
 
 pub Deal is store.Row {
@@ -59,9 +56,7 @@ pub Deal is store.Row {
 
 pub Deal is Equal
 
-type Source = seeded(Seed) | drawn(Figures)
-
-data Figures { dustiness: [Size; 6], closeness: [Size; 8], workloads: [[Size; 6]; days_in_month] }
+type Source = seeded(Seed) | drawn(Conditions)
 
 pub fn Deal.new(seed: Seed) -> Deal {
   claim result.seed() == seed
@@ -76,14 +71,11 @@ pub fn draw() -> Deal {
   claim every day: Day, machine: Machine {
     Random.below.calls.get(6 * (day - 1) + Int(machine)) is some(call)
       and call.args.n == 51
-      and call.result == result.conditions_on(day).workload[Int(machine)] - 75
+      and call.result == result.conditions().workload_of(machine, day) - 75
   }
 
-  claim every day: Day {
-    is_permutation(result.conditions_on(day).dustiness, [25, 35, 50, 100, 200, 400])
-      and is_permutation(result.conditions_on(day).closeness, [70, 80, 90, 100, 100, 110, 130, 190])
-  }
-
+  claim is_permutation(result.conditions().dustiness, [25, 35, 50, 100, 200, 400])
+  claim is_permutation(result.conditions().closeness, [70, 80, 90, 100, 100, 110, 130, 190])
   claim result.seed() is none
 
   var workloads: [[Size; 6]; days_in_month] = [[0; 6]; days_in_month]
@@ -98,7 +90,7 @@ pub fn draw() -> Deal {
   var dustiness = machine_percents, closeness = worker_percents
   shuffle(edit dustiness)
   shuffle(edit closeness)
-  Deal { source: :drawn(Figures { dustiness, closeness, workloads }) }
+  Deal { source: :drawn(Conditions { dustiness, closeness, workloads }) }
 }
 
 // Fisher and Yates's shuffle, which makes every order as likely.
@@ -113,13 +105,30 @@ pub fn Deal.seed(self) -> Seed? {
   if @source is :seeded(seed) { seed } else { none }
 }
 
-pub fn Deal.conditions_on(self, day: Day) -> Conditions {
+pub fn Deal.conditions(self) -> Conditions {
   match @source {
-    :seeded(seed) => Conditions(seed, day)
-    :drawn(figures) => Conditions {
-      dustiness: figures.dustiness,
-      closeness: figures.closeness,
-      workload: figures.workloads[day - 1],
+    :seeded(seed) => conditions_from(seed)
+    :drawn(conditions) => conditions
+  }
+}
+
+// Saved games have just their seed, so this has to go on dealing what it always has.
+fn conditions_from(seed: Seed) -> Conditions {
+  var dealt = Conditions {
+    dustiness: machine_percents,
+    closeness: worker_percents,
+    workloads: [[0; 6]; days_in_month],
+  }
+
+  var month = random.stream(seed, 0)
+  month.shuffle(edit dealt.dustiness)
+  month.shuffle(edit dealt.closeness)
+  for day in 1..=days_in_month {
+    var today = random.stream(seed, day)
+    for edit percent in dealt.workloads[day - 1] {
+      percent = lightest_workload + today.below(workload_choices)
     }
   }
+
+  dealt
 }

@@ -1,42 +1,36 @@
-test "a factory keeps its ways all month, with a seed or without" (seed: Seed, day: Day) {
-  for deal in [Deal(seed), draw()] {
-    (first, later) = (deal.conditions_on(1), deal.conditions_on(day))
-    expect later.dustiness == first.dustiness and later.closeness == first.closeness
-    expect later.dustiness.sorted() == machine_percents
-    expect later.closeness.sorted() == worker_percents
-    expect later.workload.all(percent => 75 <= percent <= 125)
+test "a factory has the usual percentages on every day, with a seed or without" (seed: Seed) {
+  for dealt in [Deal(seed).conditions(), draw().conditions()] {
+    expect dealt.dustiness.sorted() == machine_percents
+    expect dealt.closeness.sorted() == worker_percents
+    expect dealt.workloads.all(day => day.all(percent => 75 <= percent <= 125))
   }
 }
 
 test "any machine may be the dustiest" {
   var dustiest = Set<Int?>()
-  for seed in 0..50 { dustiest.add(Conditions(seed, 1).dustiness.find(400)) }
+  for seed in 0..50 { dustiest.add(conditions_from(seed).dustiness.find(400)) }
   expect dustiest.size == Machine.all.size
-}
-
-fn month_of(seed: Seed) -> List<Conditions> {
-  List.filled_by(factory.days_in_month, at => Conditions(seed, at + 1))
 }
 
 // If only part of a seed were used, two classes with different seeds could get the same factory.
 test "each of a seed's fifteen digits changes the month, and so does each bit" (seed: Seed) {
   step = each(List.filled_by(15, at => 10.pow(at)) + List.filled_by(49, at => 2.pow(at)))
   other = Seed.of(seed + step) else Seed.of(seed - step)
-  expect other is some(changed) and month_of(changed) != month_of(seed)
+  expect other is some(changed) and conditions_from(changed) != conditions_from(seed)
 }
 
-expect Conditions(1, 1).workload != Conditions(1, 2).workload
+expect conditions_from(1).workloads[0] != conditions_from(1).workloads[1]
 
 // figures/shifts.py starts from these. Old games' reviews also need a seed to keep its meaning.
 test "seed 7 deals what it always has" {
-  dealt = Conditions(7, 1)
+  dealt = Deal(7).conditions()
   expect Machine.all.map(machine => dealt.dustiness_of(machine)) == [25, 400, 50, 100, 35, 200]
   expect Worker.all.map(worker => dealt.closeness_of(worker))
     == [100, 100, 80, 110, 90, 190, 70, 130]
-  expect Conditions(7, 8).workload == [111, 124, 79, 105, 112, 125]
+  expect Machine.all.map(machine => dealt.workload_of(machine, 8)) == [111, 124, 79, 105, 112, 125]
 
   // The saw's usual 1,200 mg an hour, at 400% for this factory and 124% for the day.
-  expect Conditions(7, 8).dust_from(:rip_saw) == 5_952_000
+  expect dealt.dust_from(:rip_saw, 8) == 5_952_000
 }
 
 // Answers with the digits of one number, so that counting tries each run of answers once. A
@@ -85,7 +79,7 @@ test "a secret factory's two orders depend neither on each other nor on its work
   }
 
   with Random = edit digits {
-    dealt = draw().conditions_on(1)
+    dealt = draw().conditions()
     expect dealt.dustiness == shuffled(machine_percents, machines)
     expect dealt.closeness == shuffled(worker_percents, workers)
   }

@@ -5,7 +5,7 @@ import ./controls { Controls }
 import ./dust { Haze }
 import ./dust_model { Release }
 import ./factory { Day, Machine }
-import ./rota { Task, Weekday, Worker, hours, hours_in_shift }
+import ./rota { Task, Worker, hours, hours_in_shift }
 import ./swaps { Swap, tasks_with }
 import ./ventilation { Ventilation }
 
@@ -51,7 +51,7 @@ pub fn simulate_shift(
   claim every worker: Worker {
     every machine: Machine {
       spec days_air = ventilation.ventilate(controls, factory.wind_on(day))
-      spec plume = plume_of(machine, conditions, days_air, rota.weekday_of(day))
+      spec plume = plume_of(machine, conditions, days_air, day)
       spec tasks = tasks_with(swaps, worker, rota.weekday_of(day))
       every route: Route {
         level_from(result[Int(worker)].intakes, machine, route)
@@ -89,11 +89,11 @@ fn plumes_on(day: Day, conditions: Conditions, controls: Controls) -> List<Plume
   claim result.size == 6 and every at, plume in result { Int(plume.machine) == at }
   claim every machine: Machine {
     spec days_air = ventilation.ventilate(controls, factory.wind_on(day))
-    result[Int(machine)] == plume_of(machine, conditions, days_air, rota.weekday_of(day))
+    result[Int(machine)] == plume_of(machine, conditions, days_air, day)
   }
 
   ventilated = ventilation.ventilate(controls, factory.wind_on(day))
-  Machine.all.map(machine => plume_of(machine, conditions, ventilated, rota.weekday_of(day)))
+  Machine.all.map(machine => plume_of(machine, conditions, ventilated, day))
 }
 
 // `plumes` has one for each Machine, at its position.
@@ -160,19 +160,18 @@ spec fn met(plume: Plume, tasks: [Task; 8], closeness: Size, route: Route) -> In
   in_the_air / 8
 }
 
-fn plume_of(
-  machine: Machine,
-  conditions: Conditions,
-  ventilated: Ventilation,
-  weekday: Weekday,
-) -> Plume {
+fn plume_of(machine: Machine, conditions: Conditions, ventilated: Ventilation, day: Day) -> Plume {
   claim result.machine == machine
 
   // A machine gives off dust while someone works at it, less what its own hood catches.
   spec uncaught = 100 - (ventilated.captures.get(machine) else 0)
   claim every hour in 0..8 {
-    is_used = any worker in Worker.all { rota.tasks_of(worker, weekday)[hour].machine == machine }
-    result.escaped[hour] == if is_used { conditions.dust_from(machine) * uncaught / 100 } else { 0 }
+    is_used = any worker in Worker.all {
+      rota.tasks_of(worker, rota.weekday_of(day))[hour].machine == machine
+    }
+
+    result.escaped[hour]
+      == if is_used { conditions.dust_from(machine, day) * uncaught / 100 } else { 0 }
   }
 
   claim dust.follows(
@@ -181,11 +180,12 @@ fn plume_of(
     8,
   )
 
+  weekday = rota.weekday_of(day)
   captured = ventilated.captures.get(machine) else 0  // It may have no hood.
   var escaped: [Size; hours_in_shift] = [0; hours_in_shift]
   for hour in 0..hours_in_shift {
     if rota.is_running(machine, weekday, hour) {
-      escaped[hour] = conditions.dust_from(machine) * (100 - captured) / 100
+      escaped[hour] = conditions.dust_from(machine, day) * (100 - captured) / 100
     }
   }
 

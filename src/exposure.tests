@@ -1,4 +1,4 @@
-import ./conditions { Seed }
+import ./conditions { Deal, Seed }
 import ./controls { Fan }
 import ./plans { Plan, Roster }
 
@@ -20,7 +20,7 @@ test "someone who has left before the dust comes meets none of it" {
 
 // What a worker takes in from a machine on day 3, which is a calm Wednesday.
 fn taken_in(worker: Worker, machine: Machine, plan: Plan) -> Int {
-  exposure = simulate_shift(Conditions(1, 3), plan.controls(), 3)[Int(worker)]
+  exposure = simulate_shift(Deal(1).conditions(), plan.controls(), 3)[Int(worker)]
   exposure.intakes.filter(intake => intake.machine == machine).sum(intake => intake.level)
 }
 
@@ -49,7 +49,7 @@ test "close-up dust comes from just the machines that a worker used" (
   roster: Roster,
 ) {
   swaps = roster.swaps()
-  for at, exposure in simulate_shift(Conditions(seed, day), plan.controls(), day, swaps) {
+  for at, exposure in simulate_shift(Deal(seed).conditions(), plan.controls(), day, swaps) {
     used = tasks_with(swaps, Worker.all[at], rota.weekday_of(day)).filter_map(task => task.machine)
     close_up = exposure.intakes.filter(intake => intake.route == :close_up)
     expect Set.of(close_up.map(intake => intake.machine)) == Set.of(used)
@@ -57,7 +57,7 @@ test "close-up dust comes from just the machines that a worker used" (
 }
 
 test "a swap changes nothing for anyone else" (seed: Seed, day: Day, plan: Plan, roster: Roster) {
-  (conditions, controls, swaps) = (Conditions(seed, day), plan.controls(), roster.swaps())
+  (conditions, controls, swaps) = (Deal(seed).conditions(), plan.controls(), roster.swaps())
   unswapped = simulate_shift(conditions, controls, day)
   for at, exposure in simulate_shift(conditions, controls, day, swaps) {
     is_swapped =
@@ -71,7 +71,7 @@ test "a worker's closeness goes with them to another's machine" {
   // hour 3.
   levels = [Worker.fay, :gus].map(cover => {
     swap = Swap { weekday: :monday, hours: [3], worker: :ben, cover }
-    intakes = simulate_shift(Conditions(7, 16), Controls(), 16, [swap])[Int(cover)].intakes
+    intakes = simulate_shift(Deal(7).conditions(), Controls(), 16, [swap])[Int(cover)].intakes
     intakes.first_where(it => it.machine == :router and it.route == :close_up)?.level
   })
 
@@ -97,7 +97,7 @@ test "whole shifts give the exposures that were worked out apart from the code" 
   ]
 
   (day, plan, expected) = each(figures)
-  for at, exposure in simulate_shift(Conditions(7, day), plan.controls(), day) {
+  for at, exposure in simulate_shift(Deal(7).conditions(), plan.controls(), day) {
     // The program rounds each flow to a whole m³ an hour, and each intake down to a µg/m³.
     expect (exposure.level() - expected[at]).abs() <= expected[at] / 200 + 10
   }

@@ -15,7 +15,7 @@ test "Monday's sample is back on Wednesday morning, and later controls don't alt
 
   game.play(:buy_hood(:belt_sander, :booth))
   game.play(:work_shift(2, [:cleo]))
-  met = exposure.simulate_shift(Deal(1).conditions_on(1), Controls(), 1)[Int(Worker.cleo)].level()
+  met = exposure.simulate_shift(Deal(1).conditions(), Controls(), 1)[Int(Worker.cleo)].level()
   expect game.today() == 3 and levels(game) == [met, none]
 
   work_through(edit game, 3)

@@ -1,6 +1,6 @@
 // The final review: every worker's exposure, and where it came from.
 import json { Json }
-import ./conditions { Conditions, Deal }
+import ./conditions { Conditions }
 import ./controls { Controls }
 import ./exposure { Milligrams, Route, breathed_by }
 import ./factory { Machine, Space }
@@ -83,7 +83,7 @@ pub fn Review.new(month: Month) -> Review {
   scored = Score(month.shifts)
   unswapped = Score(without_swaps(month.shifts))
   over_limit_in_last_week = score.over_limit_in_last_week(month.shifts)
-  hidden = month.deal.conditions_on(1)
+  hidden = month.deal.conditions()
   Review {
     score: scored.points,
     score_without_swaps: unswapped.points,
@@ -92,7 +92,7 @@ pub fn Review.new(month: Month) -> Review {
     over_limit_in_last_week,
     worst_worker: scored.worst,
     worst_mg_m3: highest_average(scored),
-    worst_if_nothing_done_mg_m3: highest_average(Score(untouched_month(month.deal))),
+    worst_if_nothing_done_mg_m3: highest_average(Score(untouched_month(hidden))),
     factory_average_mg_m3: Milligrams.units(scored.averages.sum() / scored.averages.size),
     seed: month.deal.seed(),
     machines: Machine.all.map(machine => {
@@ -130,13 +130,10 @@ fn highest_average(scored: Score) -> Milligrams {
 }
 
 // The same month, with no hoods, no fans, no swaps and every door shut.
-fn untouched_month(deal: Deal) -> List<Shift> {
+fn untouched_month(hidden: Conditions) -> List<Shift> {
   List.filled_by(factory.days_in_month, at => {
     day = at + 1
-    Shift {
-      sampled: [],
-      exposures: exposure.simulate_shift(deal.conditions_on(day), Controls(), day),
-    }
+    Shift { sampled: [], exposures: exposure.simulate_shift(hidden, Controls(), day) }
   })
 }
 

@@ -1,4 +1,4 @@
-import ./conditions { Seed }
+import ./conditions { Deal, Seed }
 import ./game { Game, seeded_game }
 import ./plans { Plan }
 import ./score { shift_of }

@@ -68,13 +68,9 @@ pub fn Game.play(edit self, move: Move) {
       and @shifts[day - 1].sampled == sampled
       and @shifts[day - 1].swaps == @swaps.filter(swap => swap.weekday == rota.weekday_of(day))
       and @shifts[day - 1].without_swaps().exposures
-        == exposure.simulate_shift((old @deal).conditions_on(day), before, day, [])
-      and @shifts[day - 1].exposures == exposure.simulate_shift(
-        (old @deal).conditions_on(day),
-        before,
-        day,
-        @shifts[day - 1].swaps,
-      )
+        == exposure.simulate_shift((old @deal).conditions(), before, day, [])
+      and @shifts[day - 1].exposures
+        == exposure.simulate_shift((old @deal).conditions(), before, day, @shifts[day - 1].swaps)
   }
 
   today = @today() else fail Refusal.month_is_over
@@ -99,7 +95,7 @@ pub fn Game.play(edit self, move: Move) {
 }
 
 fn Game.work(self, day: Day, sampled: List<Worker>) -> Shift {
-  hidden = @deal.conditions_on(day)
+  hidden = @deal.conditions()
   made = @swaps.filter(swap => swap.weekday == rota.weekday_of(day))
   planned = exposure.simulate_shift(hidden, @controls, day)
   if made.is_empty() { return Shift { sampled, exposures: planned } }

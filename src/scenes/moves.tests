@@ -1,7 +1,7 @@
 // Hoods, fans, doors and shifts, and what happens to moves that race or are cut short.
 import tasks
 import server/scenarios { anonymous, kill, start, wait }
-import ../conditions { Conditions }
+import ../conditions { Deal }
 import ../controls { Controls }
 import ../exposure
 import ../main { with_server }
@@ -116,7 +116,7 @@ test "a sample's result is shown two days later" with scenarios {
     wait(7 * 24h)  // It's the game's days that count.
     expect ann.get(path).json_at("samples.0.mg_m3") == "null"
 
-    met = exposure.simulate_shift(Conditions(1, 1), Controls(), 1)[Int(Worker.cleo)].level()
+    met = exposure.simulate_shift(Deal(1).conditions(), Controls(), 1)[Int(Worker.cleo)].level()
     expect work(ann, path, 2).json_at("samples.0.mg_m3")
       == "{met / 1_000}.{(met % 1_000).zero_pad(3)}"
     expect ann.get("{path}/air").int_at("day") == 3
