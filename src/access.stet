@@ -13,7 +13,7 @@ import server/saved_state { Tx }
 import ./game { Game }
 import ./state { State }
 
-// Who is asking. The field is private, so that handlers can't test a role or read a row themselves.
+// Who is asking. The field is private, so that handlers can't read a row themselves.
 pub check Viewer { reader: Reader }
 
 pub fn viewer_for(caller: http.SignedIn<Text>) -> Viewer {
@@ -30,12 +30,11 @@ pub fn writer_for(tx: Tx) -> Viewer {
   Viewer { reader: private_rows.read_as(tx.user_id) }
 }
 
-// The customer whose rows the viewer works with, which here is one member. To list them, use
-// `all().under(viewer.customer())`.
-pub fn Viewer.customer(self) -> Str { @reader.owner }
+// The member whose games the viewer may see. To list them, use `all().under(viewer.member_id())`.
+pub fn Viewer.member_id(self) -> Str { @reader.owner }
 
-// The key of one of those rows.
-pub fn Viewer.key(self, id: Str) -> (Text, Text) { (@customer(), id) }
+// The key of one of those games.
+pub fn Viewer.key(self, id: Str) -> (Text, Text) { (@member_id(), id) }
 
 // Returns none if the viewer may not see this game.
 pub fn read_game(viewer: Viewer, stored: Private<Game>) -> Game? {

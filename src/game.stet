@@ -137,5 +137,6 @@ pub fn Game.goes_on_from(self, earlier: Game) -> Bool {
 // Whether the swaps fit the rota, and everyone in them is trained by today. It's not a claim on the
 // type, since that would be tested as a game is read, and retuning the rota could then lose games.
 spec fn Game.has_safe_swaps(self) -> Bool {
-  swaps.fit(@swaps) and every swap in @swaps { @training.allows(swap, @shifts.size + 1) }
+  swaps.fit(@swaps)
+    and every swap in @swaps { @training.is_trained_for_swap_spec(swap, @shifts.size + 1) }
 }

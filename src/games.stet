@@ -78,7 +78,7 @@ fn list(caller: SignedIn<Text>, request: Request) -> GameList {
   database.read(request, state => {
     viewer = access.viewer_for(caller)
     var games = List<GameSummary>()
-    for row in state.games.all().under(viewer.customer()).reversed() {
+    for row in state.games.all().under(viewer.member_id()).reversed() {
       listed = access.read_game(viewer, row.value()) else panic("a game is kept under its owner")
       games.push(GameSummary(row.key().1, listed))
     }

@@ -20,8 +20,8 @@ test "anyone can ask whether the server is up" with scenarios {
   with_server(() => { expect anonymous().get("/healthz").status() == 200 })
 }
 
-// The next three tests find each route by themselves.
-fn set_up_customer(name: Str) -> Customer {
+// The next three tests find each route by themselves. The library calls a player a Customer.
+fn set_up_player(name: Str) -> Customer {
   (owner, spare) = (new_player(name), new_session(name))
   path = new_game(owner)
   _ = buy(owner, path, "router", "booth")
@@ -44,13 +44,13 @@ fn set_up_customer(name: Str) -> Customer {
 
 test "each route keeps players apart" with scenarios {
   set_time_limit(5m)
-  access_test.run(with_server, set_up_customer)
+  access_test.run(with_server, set_up_player)
 }
 
 // This fails if a generated request breaks a rule in state.stet, causes a panic or gets a 500.
 test "no sequence of requests breaks a rule" (seed: request_search.Seed) with scenarios {
   set_time_limit(5m)
-  request_search.run(with_server, seed, set_up_customer)
+  request_search.run(with_server, seed, set_up_player)
 }
 
 test "nobody else can tell that Ann has a game" with scenarios {

@@ -1,5 +1,6 @@
-// What a player is told of one game. The routes send just what these return, and secrecy.stet
-// proves that none of it gives a hint, so put any new reply here and add it there.
+// What a player is told of one game, or why they're refused. secrecy.stet proves that none of it
+// gives a hint, so put any new reply here and add it there. The routes send just what these return,
+// except that `retry` returns a whole Game, which its route saves and shows only as a GameView.
 import ./air_view { AirView }
 import ./factory
 import ./game { Game, Move }

@@ -19,7 +19,7 @@ pub fn RotaView.new(swaps: [Swap], training: Training, day: Day) -> RotaView {
     workers: Worker.all.map(worker => WorkerEntry {
       worker,
       role: worker.role,
-      trained_on: Machine.all.filter(machine => training.covers(worker, machine, day)),
+      trained_on: Machine.all.filter(machine => training.is_trained_on(worker, machine, day)),
       hours: week_of(swaps, worker),
     }),
   }

@@ -1,4 +1,5 @@
 // Who may work which machine, and the courses that a player can book to change that.
+// A function whose name ends in _spec says, for claims, what the one without that ending computes.
 import json { Json }
 import server/store
 import ./factory { Day, Machine }
@@ -25,59 +26,63 @@ fn starts_trained(worker: Worker, machine: Machine) -> Bool {
   Weekday.all.any(weekday => rota.tasks_of(worker, weekday).any(task => task.machine == machine))
 }
 
-spec fn is_in_own_week(worker: Worker, machine: Machine) -> Bool {
+spec fn starts_trained_spec(worker: Worker, machine: Machine) -> Bool {
   any weekday: Weekday {
     any task in rota.tasks_of(worker, weekday) { task.machine == machine }
   }
 }
 
-pub spec fn Training.is_trained(self, worker: Worker, machine: Machine, day: Int) -> Bool {
-  is_in_own_week(worker, machine) or any course in @courses {
-    course.worker == worker and course.machine == machine and day >= course.ready_on_day
-  }
-}
-
-pub fn Training.covers(self, worker: Worker, machine: Machine, day: Int) -> Bool {
-  claim result == @is_trained(worker, machine, day)
+pub fn Training.is_trained_on(self, worker: Worker, machine: Machine, day: Int) -> Bool {
+  claim result == @is_trained_on_spec(worker, machine, day)
 
   starts_trained(worker, machine) or @courses.any(course => {
     course.worker == worker and course.machine == machine and course.ready_on_day <= day
   })
 }
 
-// A task without a machine needs no training.
-fn Training.covers_task(self, worker: Worker, task: Task, day: Int) -> Bool {
-  machine = task.machine else return true
-  @covers(worker, machine, day)
+pub spec fn Training.is_trained_on_spec(self, worker: Worker, machine: Machine, day: Int) -> Bool {
+  starts_trained_spec(worker, machine) or any course in @courses {
+    course.worker == worker and course.machine == machine and day >= course.ready_on_day
+  }
 }
 
-spec fn Training.is_trained_for(self, worker: Worker, task: Task, day: Int) -> Bool {
-  if task.machine is some(machine) { @is_trained(worker, machine, day) } else { true }
+// A task without a machine needs no training.
+fn Training.is_trained_for_task(self, worker: Worker, task: Task, day: Int) -> Bool {
+  machine = task.machine else return true
+  @is_trained_on(worker, machine, day)
+}
+
+spec fn Training.is_trained_for_task_spec(self, worker: Worker, task: Task, day: Int) -> Bool {
+  if task.machine is some(machine) { @is_trained_on_spec(worker, machine, day) } else { true }
 }
 
 // Whether each of the two is trained for what they take over from the other.
-pub spec fn Training.allows(self, swap: Swap, day: Int) -> Bool {
+pub fn Training.is_trained_for_swap(self, swap: Swap, day: Int) -> Bool {
+  claim result == @is_trained_for_swap_spec(swap, day)
+
+  rota.hours.all(hour => {
+    if not swap.hours.has(hour + 1) { return true }
+    @is_trained_for_task(swap.worker, rota.tasks_of(swap.cover, swap.weekday)[hour], day)
+      and @is_trained_for_task(swap.cover, rota.tasks_of(swap.worker, swap.weekday)[hour], day)
+  })
+}
+
+pub spec fn Training.is_trained_for_swap_spec(self, swap: Swap, day: Int) -> Bool {
   every hour in 0..8 {
     if swap.hours.has(hour + 1) {
-      @is_trained_for(swap.worker, rota.tasks_of(swap.cover, swap.weekday)[hour], day)
-        and @is_trained_for(swap.cover, rota.tasks_of(swap.worker, swap.weekday)[hour], day)
+      @is_trained_for_task_spec(swap.worker, rota.tasks_of(swap.cover, swap.weekday)[hour], day)
+        and @is_trained_for_task_spec(
+          swap.cover,
+          rota.tasks_of(swap.worker, swap.weekday)[hour],
+          day,
+        )
     }
   }
 }
 
-pub fn Training.covers_swap(self, swap: Swap, day: Int) -> Bool {
-  claim result == @allows(swap, day)
-
-  rota.hours.all(hour => {
-    if not swap.hours.has(hour + 1) { return true }
-    @covers_task(swap.worker, rota.tasks_of(swap.cover, swap.weekday)[hour], day)
-      and @covers_task(swap.cover, rota.tasks_of(swap.worker, swap.weekday)[hour], day)
-  })
-}
-
 // Whether a worker neither starts out trained on a machine, nor is booked on it.
 pub spec fn Training.needs_course(self, worker: Worker, machine: Machine) -> Bool {
-  not is_in_own_week(worker, machine)
+  not starts_trained_spec(worker, machine)
     and every course in @courses { course.worker != worker or course.machine != machine }
 }
 
@@ -109,9 +114,9 @@ pub proof fn nobody_is_untrained(
   weekday: Weekday,
   hour: Hour,
 ) {
-  require every swap in swaps { training.allows(swap, day) }
+  require every swap in swaps { training.is_trained_for_swap_spec(swap, day) }
 
   claim if tasks_with(swaps, worker, weekday)[hour].machine is some(machine) {
-    training.is_trained(worker, machine, day)
+    training.is_trained_on_spec(worker, machine, day)
   }
 }

@@ -9,9 +9,9 @@ const vent_ease = 35
 const shut_door_ease = 15
 const open_door_ease = 400
 
-// Eddies swap this many m³ an hour each way, whatever the pressures are.
-const vent_swap = 120
-const open_door_swap = 250
+// Eddies carry this many m³ an hour each way, whatever the pressures are.
+const vent_eddy = 120
+const open_door_eddy = 250
 
 // A fan or a hood moves less air as it works against pressure, and none against this many pascals.
 const stall_pressure = 50
@@ -31,18 +31,18 @@ fn wind_pressure(wind: Side?, wall: Side?) -> Int {
   if wind is none or wall is none { 0 } else if wind == wall { 3 } else { -1 }
 }
 
-data Passage { through: Opening, link: Link, swap: Int = 0 }
+data Passage { through: Opening, link: Link, eddy: Int = 0 }
 
 fn door_passage(door: Door, is_open: Bool, wind: Side?) -> Passage {
-  (ease, swap) = if is_open { (open_door_ease, open_door_swap) } else { (shut_door_ease, 0) }
+  (ease, eddy) = if is_open { (open_door_ease, open_door_eddy) } else { (shut_door_ease, 0) }
   push = ease * wind_pressure(wind, door.side)
-  Passage { through: :door, link: Link { from: door.from, to: door.to, push, ease }, swap }
+  Passage { through: :door, link: Link { from: door.from, to: door.to, push, ease }, eddy }
 }
 
 fn vent_passage(room: Room, wind: Side?) -> Passage {
   push = vent_ease * wind_pressure(wind, factory.window_side(room))
   link = Link { from: :outdoors, to: room, push, ease: vent_ease }
-  Passage { through: :vents, link, swap: vent_swap }
+  Passage { through: :vents, link, eddy: vent_eddy }
 }
 
 fn blower(from: Space, to: Space, flow: Int) -> Link {
@@ -66,11 +66,11 @@ pub fn ventilate(controls: Controls, wind: Side?) -> Ventilation {
   pressures = pressure.solve(all.map(passage => passage.link))
 
   var streams = List<Stream>()
-  for Passage { through, link, swap } in all {
+  for Passage { through, link, eddy } in all {
     // Airflow works out the net flow through the vents, so that they take up the rounding too.
     flow = if through is :vents { 0 } else { link.flow(pressures) }
-    airflow.add(edit streams, link.from, link.to, through, max(flow, 0) + swap)
-    airflow.add(edit streams, link.to, link.from, through, max(-flow, 0) + swap)
+    airflow.add(edit streams, link.from, link.to, through, max(flow, 0) + eddy)
+    airflow.add(edit streams, link.to, link.from, through, max(-flow, 0) + eddy)
   }
 
   air = Airflow(streams)

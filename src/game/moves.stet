@@ -16,7 +16,8 @@ spec fn Game.allows(self, move: Move) -> Bool {
     :set_fans(fans) => controls.can_place(fans)
     :prop_doors(_) => true
     :set_swaps(wanted) => swaps.fit(wanted) and every swap in wanted {
-      has_high_result(@shifts, swap.worker) and @training.allows(swap, @shifts.size + 1)
+      has_high_result(@shifts, swap.worker)
+        and @training.is_trained_for_swap_spec(swap, @shifts.size + 1)
     }
     :book_course(worker, machine) => @training.can_book(worker, machine)
     :work_shift(day, sampled) => day == @shifts.size + 1
@@ -81,7 +82,10 @@ pub fn Game.play(edit self, move: Move) {
     :set_swaps(wanted) => {
       swaps.check_fit(wanted)
       if not wanted.all(swap => @has_evidence_for(swap.worker)) { fail Refusal.no_evidence }
-      if not wanted.all(swap => @training.covers_swap(swap, today)) { fail Refusal.not_trained }
+      if not wanted.all(swap => @training.is_trained_for_swap(swap, today)) {
+        fail Refusal.not_trained
+      }
+
       @swaps = wanted
     }
     :book_course(worker, machine) => @training.book(worker, machine, today)

@@ -28,6 +28,8 @@ pub fn shift_is_safe(
   done = swaps.tasks_with(game.shifts[day - 1].swaps, worker, weekday)[hour]
   proof_only(
     (done is :rest) == (rota.tasks_of(worker, weekday)[hour] is :rest)
-      and if done.machine is some(machine) { game.training.is_trained(worker, machine, day) }
+      and if done.machine is some(machine) {
+        game.training.is_trained_on_spec(worker, machine, day)
+      }
   )
 }

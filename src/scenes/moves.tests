@@ -164,7 +164,8 @@ test "different moves that arrive together are all kept" with scenarios {
 }
 
 // This runs many times, with a crash, a power loss, a full disk or a failed sync at each write.
-test "whatever fails, an accepted shift is kept and a retry doesn't work another" with scenarios {
+test "whatever fails, an accepted shift is kept and isn't worked twice if it's sent again"
+    with scenarios {
   with_server(() => {
     ann = new_player("ann")
     path = new_game(ann)
@@ -177,7 +178,7 @@ test "whatever fails, an accepted shift is kept and a retry doesn't work another
   })
 }
 
-test "whatever fails, any other accepted move is kept, and a retry costs nothing more"
+test "whatever fails, any other accepted move is kept, and costs no more if it's sent again"
     with scenarios {
   (method, route, body) = each(
     ("POST", "hoods", `{"machine":"router","hood":"booth"}`),
@@ -194,9 +195,9 @@ test "whatever fails, any other accepted move is kept, and a retry costs nothing
     saved = ann.get(path).body
     if reply.end is :status(200) { expect saved == reply.body }
 
-    retried = ann.call(method, "{path}/{route}", body)
-    expect retried.status() == 200 and retried.body != before
-    expect retried.int_at("money_left") == if route == "hoods" { 1_500 } else { 3_000 }
-    expect saved == before or saved == retried.body
+    resent = ann.call(method, "{path}/{route}", body)
+    expect resent.status() == 200 and resent.body != before
+    expect resent.int_at("money_left") == if route == "hoods" { 1_500 } else { 3_000 }
+    expect saved == before or saved == resent.body
   })
 }

@@ -179,8 +179,8 @@ test "whatever fails, an accepted swap is kept" with scenarios {
     saved = ann.get(path).body
     if reply.end is :status(200) { expect saved == reply.body }
 
-    retried = set_swaps(ann, path, [wanted])
-    expect retried.int_at("swaps.size") == 1 and (saved == before or saved == retried.body)
+    resent = set_swaps(ann, path, [wanted])
+    expect resent.int_at("swaps.size") == 1 and (saved == before or saved == resent.body)
   })
 }
 
