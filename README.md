@@ -83,7 +83,7 @@ Joining or logging in gives you a token. Send it with every request after that, 
 
 | Request | What it does |
 |-|-|
-| `GET /factory` | Shows the handbook, which needs no account. It has the rooms, doors, machines and prices, each worker's rota and training, each day's wind, the rules for swaps and the terms for passing. |
+| `GET /factory` | Shows the handbook, which needs no account. It has the rooms, doors, machines and prices, each worker's rota and training, each day's wind, the rules for swaps and a new game's terms for passing. |
 | `POST /join`, `POST /login` | Makes an account, or logs in to one, from a `name` and a `password`. Joining needs a `code` too, if the server has one. |
 | `POST /logout` | Ends the session whose token you send. |
 | `DELETE /me` | Deletes your account and its games. Always send `{"password":"your password"}`. If it's wrong, missing or not text, you get 403 `bad_password` and keep everything. |
@@ -116,7 +116,7 @@ The `worker` needs a result back from the lab that's over the action level of 1.
 
 ### Another go at the same factory
 
-A retry has the same factory as the game that it came from, so the same moves give the same results. In every other way it's a new game. It starts on day 1 with the whole budget and no results, is judged on today's terms, and counts toward your 200. Its `retry_of` is the id that you sent, even once that game is deleted. An id that isn't one of your games gets 404, and one that's sent with a `seed` gets 400.
+A retry has the same factory as the game that it came from, so the same moves give the same results. In every other way it's a new game. It starts on day 1 with the whole budget and no results, is judged on today's terms, and counts toward your 200. Its `retry_of`, which is also in the list of games, is the id that you sent, even once that game is deleted. Any other game's is null. An id that isn't one of your games gets 404, and one that's sent with a `seed` gets 400.
 
 **A secret game can be retried only once its month is over,** since the retry would give its answers away. Until then you get 409 `month_not_over`. So does an unfinished game from before there were retries, whoever picked its seed. You can retry any other game, including a retry, on any day and as often as you like.
 
@@ -147,17 +147,17 @@ The server reads these variables from its environment.
 A rule that's *proved* has been checked by Stet for every possible case. One that's *only tested* has held in the cases that were tried. To check both, run `stet prove --thorough` and then `stet test --thorough --scripts`.
 
 ### Air and dust
-**Proved.** As much air leaves each room as enters it. Dust goes only where the air takes it, and none appears or vanishes on the way. A machine gives off dust while someone works at it, less what its hood catches. Each worker breathes just the dust in the room that they're in, and their share of the dust at their machine.
+**Proved.** As much air leaves each room as enters it, with its vents making up any difference. Dust goes only where the air takes it, and none appears or vanishes on the way. A machine gives off dust while someone works at it, less what its hood catches. Each worker breathes just the dust in the room that they're in, and their share of the dust at their machine.
 
-**Only tested.** What fans, hoods, doors and wind do to the air is tested, and so is looking up each day's conditions. With a steady source, a room's average is within 2% of the textbook equation, though a single hour can be further off. Ten whole shifts are within 0.5% plus 0.01 mg/m³ of what figures/shifts.py works out without the program.
+**Only tested.** Fans, hoods, doors, vents and wind move as much air as they should, and each shift has its own day's wind and workloads. With a steady source, a room's average is within 2% of the textbook equation, though a single hour can be further off. Ten whole shifts are within 0.5% plus 0.01 mg/m³ of what figures/shifts.py works out without the program.
 
 ### Samples and secrets
-**Proved.** A game lists every sample, with what its wearer did and breathed on that shift. The result is held back until the next day's shift is over, or the month is. Until the month is over, a game's replies and refusals reveal nothing about its factory or anyone's exposure, apart from those results and its `retry_of`. A new secret game has no seed, and each machine's workload on each day is a random number of its own.
+**Proved.** A game lists every sample, with what its wearer did and breathed on that shift. The result is held back until the next day's shift is over, or the month is. Until the month is over, a game's replies and refusals reveal nothing about its factory or anyone's exposure, apart from those results and its `retry_of`. A game's factory never changes. A new secret game has no seed, its factory has the usual mix of dusty machines and workers' habits, and each machine's workload on each day is a random number of its own.
 
-**Only tested.** A secret factory is as likely to have its dusty machines and its workers' habits in one order as in another. A given seed plays as it always has. The tutor's rule picks out just the first goes at secret factories. Nothing checks whether the time that a reply takes gives a hint.
+**Only tested.** A secret factory is as likely to have that mix in one order as in another. A given seed plays as it always has. The tutor's rule picks out just the first goes at secret factories. Nothing checks whether the time that a reply takes gives a hint.
 
 ### Moves, swaps and courses
-**Proved.** A move is accepted just when the rules allow it. It changes only what it names, and a refused move changes nothing. You can't overspend, use more fans, samplers or courses than there are, or change a day that was worked. A swap needs a high result, and changes who does each task but not the work or its dust. Whoever isn't swapped breathes just what they would have. Nobody works a machine untrained, or loses their break.
+**Proved.** A move is accepted just when the rules allow it. It changes only what it names, and a refused move changes nothing. You can't overspend, use more fans, samplers or courses than there are, or repeat or change a day that was worked. A swap needs a high result, and changes who does each task but not the work or its dust. Whoever isn't swapped breathes just what they would have. Nobody works a machine untrained, or loses their break.
 
 **Only tested.** A refused move is given the right reason. Moves that arrive together take turns, and an accepted one outlasts a crash, a power cut or a full disk.
 
@@ -167,7 +167,7 @@ A rule that's *proved* has been checked by Stet for every possible case. One tha
 **Only tested.** The score follows the formula above, each source is credited to the right machine and route, and the review's other figures are right. Choosing two booths by sampling beats one fixed guess on average, though a lucky plan can pass without a sample.
 
 ### Retries
-**Proved.** A retry starts afresh on today's terms, and the same moves give everyone the same exposures as before. A secret game can't be retried until its month is over, and any other game can. Starting, playing or deleting one game changes no other.
+**Proved.** A retry starts afresh on today's terms, and the same moves give everyone the same exposures as before. A secret game can't be retried until its month is over, and any other game can, but every game from before there were retries counts as secret. Starting, playing or deleting one game changes no other.
 
 **Only tested.** After the same moves, the two reviews have the same figures.
 
