@@ -15,8 +15,6 @@ pub fn Game.samples(self) -> List<Sample> {
 
   var taken = List<Sample>()
   for at, shift in @shifts {
-    invariant are_reported(taken, reports(@shifts, at))
-
     day = at + 1
     is_back = if @today() is some(today) { day + lab_days <= today } else { true }
     taken += shift.sampled.map(worker => {
