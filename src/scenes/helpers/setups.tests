@@ -1,7 +1,7 @@
 // Games that scenes on several subjects start from.
 import server/scenarios { TestClient }
 import ../../factory { Door }
-import ./requests { blow_into, buy_booths, new_game, prop, work, work_until }
+import ./requests { blow_into, buy_booths, new_game, prop, work }
 
 // Props every door, and sets fans blowing into the mill and sanding.
 pub fn air_out(player: TestClient, path: Str) {
@@ -26,7 +26,7 @@ pub fn sampled_game(player: TestClient) -> Text {
 // A sampled game on the morning of day 4, with the money spent on two booths that don't help Dev.
 pub fn two_booths_game(player: TestClient) -> Text {
   path = sampled_game(player)
-  work_until(player, path, 4)
+  expect work(player, path, 3).status() == 200
   buy_booths(player, path, ["router", "chipper"])
   path
 }
